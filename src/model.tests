@@ -1,0 +1,100 @@
+// Small generated towns, and slow, plain answers about them. Nothing here calls the program.
+import ./towns { Leg, Street, Town, Width }
+
+pub const junction_count = 6
+pub type Junction = Int where 0 <= it < junction_count
+type ShortLength = Int where 1 <= it <= 20
+
+// Most of a sketch's streets fit the truck, some with no room to spare.
+table Room | max_width: Width? {
+  open     | none
+  wide     | 2.51
+  exact    | 2.50
+  narrow   | 2.49
+}
+
+pub data Sketch {
+  from: Junction,
+  to: Junction,
+  meters: ShortLength,
+  is_one_way: Bool,
+  room: Room,
+  is_listed: Bool,
+}
+
+// A town whose station is junction 0, and whose truck is 2.5 m wide.
+pub fn town_of(streets: [Street]) -> Town {
+  last = streets.map(street => max(street.from, street.to)).max() else 0
+  junctions = List.filled_by(max(last + 1, junction_count), number => "J{number}")
+  Town { junctions, streets, station: 0, truck_width: 2.5 }
+}
+
+pub fn sketched(sketches: [Sketch], station: Junction) -> Town {
+  streets = sketches.map(sketch => Street {
+    ..two_way(sketch.from, sketch.to, u32(sketch.meters)),
+    is_one_way: sketch.is_one_way,
+    max_width: sketch.room.max_width,
+    is_listed: sketch.is_listed,
+  })
+
+  Town { ..town_of(streets), station }
+}
+
+pub fn two_way(from: Size, to: Size, meters: u32) -> Street {
+  Street { name: "S{from}{to}", from, to, meters }
+}
+
+pub fn one_way(from: Size, to: Size, meters: u32) -> Street {
+  Street { ..two_way(from, to, meters), is_one_way: true }
+}
+
+pub fn narrow(street: Street) -> Street { Street { ..street, max_width: 2.49 } }
+pub fn forward(street: Size) -> Leg { Leg { street } }
+pub fn backward(street: Size) -> Leg { Leg { street, is_reversed: true } }
+
+// The (start, end) of each way in which the truck may drive a street. The forward one is first.
+pub fn ways(town: Town, street: Street) -> List<(Size, Size)> {
+  if street.max_width is some(limit) and limit < town.truck_width { return [] }
+  if street.is_one_way { return [(street.from, street.to)] }
+  [(street.from, street.to), (street.to, street.from)]
+}
+
+// The distance between junctions with no drive between them.
+pub const no_way = 1 << 50
+
+// The length of the shortest legal drive between each pair of junctions, by Floyd and Warshall.
+pub fn distances(town: Town) -> List<List<Int>> {
+  count = town.junctions.size
+  var meters =
+    List.filled_by(count, a => List.filled_by(count, b => if a == b { 0 } else { no_way }))
+  for street in town.streets {
+    for (a, b) in ways(town, street) { meters[a][b] = min(meters[a][b], Int(street.meters)) }
+  }
+
+  for via in 0..count {
+    for a in 0..count {
+      for b in 0..count {
+        meters[a][b] = min(meters[a][b], meters[a][via] + meters[via][b])
+      }
+    }
+  }
+
+  meters
+}
+
+// Where the truck is after these legs, or none if it can't legally drive them from `start`.
+pub fn end_of_drive(town: Town, start: Size, legs: [Leg]) -> Size? {
+  var at = start
+  for leg in legs {
+    street = try town.streets.get(leg.street)
+    (from, to) = try ways(town, street).get(if leg.is_reversed { 1 } else { 0 })
+    if from != at { return none }
+    at = to
+  }
+
+  at
+}
+
+pub fn meters_of(town: Town, legs: [Leg]) -> Int {
+  legs.sum(leg => Int(town.streets[leg.street].meters))
+}
