@@ -167,3 +167,56 @@ static bool is_junction(size_t junction, void *wanted) { return junction == *(si
 bool pf_drive(pf_map *map, size_t from, size_t to, pf_route *route) {
   return pf_drive_to_nearest(map, &from, 1, is_junction, &to, route) != PF_NONE;
 }
+
+// Returns a flag for each junction, which is set if a legal drive leads from it to the station.
+static bool *find_ways_home(const pf_map *map, size_t station) {
+  bool *leads_home = allocate(map->junction_count, sizeof *leads_home);
+  size_t *pending = allocate(map->junction_count, sizeof *pending), pending_count = 0;
+  leads_home[station] = true;
+  pending[pending_count++] = station;
+  while (pending_count > 0) {
+    size_t at = pending[--pending_count];
+    for (pf_leg leg = map->first_exit[at]; leg != PF_NONE; leg = map->next_exit[leg]) {
+      size_t neighbor = end_of(map, leg);
+      if (leads_home[neighbor] || !is_legal(map, opposite(leg))) continue;
+      leads_home[neighbor] = true;
+      pending[pending_count++] = neighbor;
+    }
+  }
+  free(pending);
+  return leads_home;
+}
+
+typedef struct {
+  const pf_map *map;
+  bool *leads_home, *is_checked;
+} checklist;
+
+// The first leg from this junction that checks a listed street without stranding the truck.
+static pf_leg unchecked_exit(const checklist *list, size_t junction) {
+  const pf_map *map = list->map;
+  for (pf_leg leg = map->first_exit[junction]; leg != PF_NONE; leg = map->next_exit[leg]) {
+    size_t street = pf_street_of(leg);
+    if (!map->streets[street].is_listed || list->is_checked[street]) continue;
+    if (is_legal(map, leg) && list->leads_home[end_of(map, leg)]) return leg;
+  }
+  return PF_NONE;
+}
+
+static bool has_unchecked_exit(size_t junction, void *list) {
+  return unchecked_exit(list, junction) != PF_NONE;
+}
+
+void pf_nearest_first_tour(pf_map *map, size_t station, pf_route *route) {
+  checklist list = {map, find_ways_home(map, station), allocate(map->street_count, sizeof(bool))};
+  size_t at = station, next;
+  while ((next = pf_drive_to_nearest(map, &at, 1, has_unchecked_exit, &list, route)) != PF_NONE) {
+    pf_leg leg = unchecked_exit(&list, next);
+    list.is_checked[pf_street_of(leg)] = true;
+    append(route, leg);
+    at = end_of(map, leg);
+  }
+  if (!pf_drive(map, at, station, route)) abort();  // Each street was chosen to lead home.
+  free(list.leads_home);
+  free(list.is_checked);
+}

@@ -16,6 +16,7 @@ typedef struct {
   uint32_t meters;
   bool is_one_way;
   int64_t max_width_cm;
+  bool is_listed;
 } pf_street;
 
 // One pass along a street: twice the street's number, plus 1 if it goes from `to` to `from`.
@@ -47,5 +48,9 @@ size_t pf_drive_to_nearest(pf_map *map, const size_t *starts, size_t start_count
 
 // The same, from one junction to another. Returns whether there's a drive.
 bool pf_drive(pf_map *map, size_t from, size_t to, pf_route *route);
+
+// Appends a tour from the station and back, which always heads for the nearest unchecked street.
+// It leaves out the listed streets that the truck can't get to, or back from.
+void pf_nearest_first_tour(pf_map *map, size_t station, pf_route *route);
 
 #endif

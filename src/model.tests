@@ -48,6 +48,7 @@ pub fn one_way(from: Size, to: Size, meters: u32) -> Street {
   Street { ..two_way(from, to, meters), is_one_way: true }
 }
 
+pub fn listed(street: Street) -> Street { Street { ..street, is_listed: true } }
 pub fn narrow(street: Street) -> Street { Street { ..street, max_width: 2.49 } }
 pub fn forward(street: Size) -> Leg { Leg { street } }
 pub fn backward(street: Size) -> Leg { Leg { street, is_reversed: true } }
@@ -97,4 +98,25 @@ pub fn end_of_drive(town: Town, start: Size, legs: [Leg]) -> Size? {
 
 pub fn meters_of(town: Town, legs: [Leg]) -> Int {
   legs.sum(leg => Int(town.streets[leg.street].meters))
+}
+
+// The listed streets that the truck can get to, drive and come back from.
+pub fn due_streets(town: Town) -> List<Size> {
+  meters = distances(town)
+  var due = List<Size>()
+  for index, street in town.streets {
+    is_reachable = ways(town, street).any(((from, to)) => {
+      meters[town.station][from] < no_way and meters[to][town.station] < no_way
+    })
+
+    if street.is_listed and is_reachable { due.push(index) }
+  }
+
+  due
+}
+
+// Whether these legs are a legal round trip from the station, along every due street.
+pub fn is_tour(town: Town, legs: [Leg]) -> Bool {
+  end_of_drive(town, town.station, legs) == town.station
+    and due_streets(town).all(street => legs.any(leg => leg.street == street))
 }

@@ -15,6 +15,7 @@ static Pathfinder *old_module_Pathfinder_open(Town town) {
         .meters = street.meters,
         .is_one_way = street.is_one_way,
         .max_width_cm = street.max_width.is_some ? street.max_width.value.units : PF_ANY_WIDTH,
+        .is_listed = street.is_listed,
     };
   }
   return (Pathfinder *)pf_open(town.junctions.size, streets, town.streets.size,
@@ -60,4 +61,11 @@ static LegListOrNone old_module_Pathfinder_drive_to_nearest(
   pf_route route = {0};
   size_t goal = pf_drive_to_nearest(map, starts, from.size, ask_stet, is_goal, &route);
   return (LegListOrNone){goal != PF_NONE, take_legs(route)};
+}
+
+static LegList old_module_Pathfinder_nearest_first_tour(Pathfinder *self, int64_t station) {
+  pf_map *map = (pf_map *)self;
+  pf_route route = {0};
+  pf_nearest_first_tour(map, checked_junction(map, station), &route);
+  return take_legs(route);
 }

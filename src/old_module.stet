@@ -16,4 +16,7 @@ pub port OldModule {
     from: [Size],
     is_goal: nonblocking fn(Size) -> Bool,
   ) -> List<Leg>?
+
+  // The old tour, which always heads for the nearest unchecked street.
+  Pathfinder.nearest_first_tour(edit self, station: Size) -> List<Leg>
 }
