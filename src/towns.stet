@@ -1,7 +1,8 @@
 // The streets of a town, and the rules of the road for one truck.
 
-pub type Width = Decimal(2) where it > 0  // in meters
-pub type Length = u32 where it > 0        // in meters
+pub type Meters = Decimal(2)
+pub type Width = Meters where it > 0
+pub type Length = u32 where it > 0  // in meters
 
 // A stretch of street between two junctions, which are indexes into its Town's `junctions`.
 pub data Street {

@@ -1,0 +1,58 @@
+const header = "street,from,to,meters,one_way,max_width,inspect\n"
+
+// The message for a file that's refused, with the station at A.
+fn refusal(file: [u8]) -> Text? {
+  _ = parse(file, "A", 2.5) catch problem { return problem.message() }
+  none
+}
+
+test "each row is a street" {
+  expect parse("{header}Prat,A,B,120,yes,,no\nColón,B,C,80,no,2.45,yes\n", "B", 2.5) == Town {
+    junctions: ["A", "B", "C"],
+    streets: [
+      Street { name: "Prat", from: 0, to: 1, meters: 120, is_one_way: true },
+      Street { name: "Colón", from: 1, to: 2, meters: 80, max_width: 2.45, is_listed: true },
+    ],
+    station: 1,
+    truck_width: 2.5,
+  }
+}
+
+test "a junction is the same whatever its case or the spaces around it" {
+  town = parse("{header}Prat,Ñuble,B,1,no,,no\nPrat, b ,ÑUBLE,1,no,,no\n", "ñuble", 2.5)
+  expect town.junctions == ["Ñuble", "B"] and town.station == 0
+  expect town.streets[1].from == 1 and town.streets[1].to == 0
+}
+
+test "a Chilean spreadsheet's export is read" {
+  file = "\u{feff}Inspect;Street;From;To;Meters;One_way;Max_width;Notes\r\n"
+    + "Sí;Prat;A;B;120;No;2,8;cuesta\r\n;;;;;;;\r\n"
+  expect parse(file, "A", 2.5).streets
+    == [Street { name: "Prat", from: 0, to: 1, meters: 120, max_width: 2.8, is_listed: true }]
+}
+
+test "a bad cell is refused with its line and column" {
+  expect refusal("{header}Prat,A,B,1,no,,no\n ,A,B,1,no,,no") == "line 3: street must be a name"
+  expect refusal("{header}Prat,A,,1,no,,no") == "line 2: to must be a name"
+  expect refusal("{header}Prat,A,B,{each("0", "-1", "1.500", "", "4294967296")},no,,no")
+    == "line 2: meters must be a whole number from 1 to 4294967295"
+  expect refusal("{header}Prat,A,B,1,,,no") == "line 2: one_way must be yes or no"
+  expect refusal("{header}Prat,A,B,1,no,,maybe") == "line 2: inspect must be yes or no"
+  expect refusal("{header}Prat,A,B,1,no,{each("0", "-2", "2.499", "wide")},no")
+    == "line 2: max_width must be blank, or meters such as 2.45"
+}
+
+test "a bad file is refused" {
+  expect refusal([0xf1]) == "the file isn't UTF-8 text"
+  expect refusal("") == "there's no column named street"
+  expect refusal(header.replace("max_width", "width")) == "there's no column named max_width"
+  expect refusal("{header}Prat,A,B,1,no,2,5,no") is some(message) and message.contains("line 2")
+  expect refusal("{header}Prat,B,C,1,no,,no") == "no street begins or ends at the station, A"
+}
+
+test "a damaged file is read or refused, and never causes a panic" (position: u16, new_byte: u8?) {
+  var file = copy "{header}\"Prat\",A,B,120,yes,,no\nColón,B,C,80,no,2.45,yes\n".bytes
+  index = Int(position) % file.size
+  if new_byte is some(byte) { file[index] = byte } else { file.truncate(index) }
+  _ = refusal(file)
+}
