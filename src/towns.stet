@@ -21,3 +21,34 @@ pub data Town { junctions: List<Text>, streets: List<Street>, station: Size, tru
 
 // One pass along a street, which is an index into its Town's `streets`.
 pub data Leg { street: Size, is_reversed: Bool = false }
+
+pub fn Leg.opposite(self) -> Leg { Leg { street: @street, is_reversed: not @is_reversed } }
+
+pub fn Town.start_of(self, leg: Leg) -> Size {
+  street = @streets[leg.street]
+  if leg.is_reversed { street.to } else { street.from }
+}
+
+pub fn Town.end_of(self, leg: Leg) -> Size { @start_of(leg.opposite()) }
+
+pub fn Town.has_room_in(self, street: Street) -> Bool {
+  limit = street.max_width else return true
+  @truck_width <= limit
+}
+
+// Whether the truck may drive a leg.
+pub fn Town.allows(self, leg: Leg) -> Bool {
+  street = @streets.get(leg.street) else return false
+  @has_room_in(street) and not (street.is_one_way and leg.is_reversed)
+}
+
+pub fn Town.legal_legs(self) -> List<Leg> {
+  var legs = List<Leg>()
+  for street in 0..@streets.size {
+    for leg in [Leg { street }, Leg { street, is_reversed: true }] {
+      if @allows(leg) { legs.push(leg) }
+    }
+  }
+
+  legs
+}

@@ -1,0 +1,34 @@
+// The rules of the road, as the claims state them. They share nothing with the code that they
+// judge.
+import ./towns { Leg, Town }
+
+// Whether a leg is on a real street, which is wide enough and may be driven in that direction.
+pub spec fn is_legal(town: Town, leg: Leg) -> Bool {
+  if leg.street >= town.streets.size { return false }
+  street = town.streets[leg.street]
+  if street.max_width is some(limit) and town.truck_width > limit { return false }
+  not (street.is_one_way and leg.is_reversed)
+}
+
+// Where the truck is once it has driven the first `count` legs from the station.
+pub spec fn position(town: Town, legs: [Leg], count: Int) -> Int {
+  if 0 < count <= legs.size { destination(town, legs[count - 1]) } else { town.station }
+}
+
+// Whether these legs leave the station and come back to it, legally and with no gap.
+pub spec fn is_round_trip(town: Town, legs: [Leg]) -> Bool {
+  position(town, legs, legs.size) == town.station and every i in 0..legs.size {
+    is_legal(town, legs[i]) and origin(town, legs[i]) == position(town, legs, i)
+  }
+}
+
+// These two are -1, which is no junction, for a street that doesn't exist.
+pub spec fn origin(town: Town, leg: Leg) -> Int {
+  street = town.streets.get(leg.street) else return -1
+  if leg.is_reversed { street.to } else { street.from }
+}
+
+pub spec fn destination(town: Town, leg: Leg) -> Int {
+  street = town.streets.get(leg.street) else return -1
+  if leg.is_reversed { street.from } else { street.to }
+}
