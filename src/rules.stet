@@ -32,3 +32,11 @@ pub spec fn destination(town: Town, leg: Leg) -> Int {
   street = town.streets.get(leg.street) else return -1
   if leg.is_reversed { street.from } else { street.to }
 }
+
+pub spec fn length(town: Town, legs: [Leg]) -> Int {
+  legs.sum(leg => if leg.street < town.streets.size {
+    Int(town.streets[leg.street].meters)
+  } else {
+    0
+  })
+}

@@ -52,3 +52,7 @@ pub fn Town.legal_legs(self) -> List<Leg> {
 
   legs
 }
+
+pub fn Town.meters_of(self, legs: [Leg]) -> Int {
+  legs.sum(leg => Int(@streets[leg.street].meters))
+}
