@@ -1,7 +1,7 @@
 // Reads a town from a CSV file that has a row for each street between two junctions.
 import csv
 import unicode
-import ./towns { Length, Meters, Street, Town, Width }
+import ./towns { Heading, Length, Meters, Street, Town, Width }
 
 pub type Problem =
   | not_utf8
@@ -69,6 +69,7 @@ fn read_streets(text: Str, edit junctions: Junctions) -> List<Street> {
       is_one_way: read_answer(reader, "one_way"),
       max_width: read_width_limit(reader, "max_width"),
       is_listed: read_answer(reader, "inspect"),
+      heading: read_heading(reader, "heading"),
     })
   }
 
@@ -110,4 +111,20 @@ fn read_width_limit(reader: csv.Reader, column: Str) -> Width? {
   text = read_cell(reader, column)
   if text.is_empty() { return none }
   parse_width(text) else fail bad_cell(reader, column, "blank, or meters such as 2.45")
+}
+
+// The column is optional. In Spanish, west is O.
+fn read_heading(reader: csv.Reader, column: Str) -> Heading? {
+  match unicode.name_key(try reader.get(column)) {
+    "" => none
+    "n" => :north
+    "ne" => :northeast
+    "e" => :east
+    "se" => :southeast
+    "s" => :south
+    "sw" | "so" => :southwest
+    "w" | "o" => :west
+    "nw" | "no" => :northwest
+    else => fail bad_cell(reader, column, "blank, or one of N, NE, E, SE, S, SW, W and NW")
+  }
 }

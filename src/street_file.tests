@@ -31,6 +31,19 @@ test "a Chilean spreadsheet's export is read" {
     == [Street { name: "Prat", from: 0, to: 1, meters: 120, max_width: 2.8, is_listed: true }]
 }
 
+fn with_headings(cells: [Str]) -> Text {
+  "heading,{header}" + cells.map(cell => "{cell},Prat,A,B,1,no,,no\n").join("")
+}
+
+test "a heading is a point of the compass, or blank" {
+  file = with_headings(["N", "NE", "E", "SE", "S", "SW", "W", "NW", "", "so", "o", "no"])
+  headings = parse(file, "A", 2.5).streets.map(street => street.heading)
+  for index, heading in Heading.all { expect headings[index] == heading }
+  expect headings[8..] == [none, :southwest, :west, :northwest]
+  expect refusal(with_headings(["up"]))
+    == "line 2: heading must be blank, or one of N, NE, E, SE, S, SW, W and NW"
+}
+
 test "a bad cell is refused with its line and column" {
   expect refusal("{header}Prat,A,B,1,no,,no\n ,A,B,1,no,,no") == "line 3: street must be a name"
   expect refusal("{header}Prat,A,,1,no,,no") == "line 2: to must be a name"

@@ -4,6 +4,9 @@ pub type Meters = Decimal(2)
 pub type Width = Meters where it > 0
 pub type Length = u32 where it > 0  // in meters
 
+// The points of the compass, clockwise.
+pub type Heading = north | northeast | east | southeast | south | southwest | west | northwest
+
 // A stretch of street between two junctions, which are indexes into its Town's `junctions`.
 pub data Street {
   name: Text,
@@ -13,6 +16,7 @@ pub data Street {
   is_one_way: Bool = false,  // if so, it may only be driven from `from` to `to`
   max_width: Width? = none,  // of the widest truck that may use it
   is_listed: Bool = false,   // whether its hydrants are due for a check
+  heading: Heading? = none,  // as it's driven from `from` to `to`
 }
 
 pub data Town { junctions: List<Text>, streets: List<Street>, station: Size, truck_width: Width }
