@@ -1,0 +1,76 @@
+// These tests run the real main, and the real C module, on a simulated machine.
+import server/scenarios { CommandResult, run_command }
+
+const header = "street,from,to,meters,one_way,max_width,inspect,heading\n"
+const usual_arguments = "town.csv --station Cuartel --truck-width 2.5"
+
+fn with_streets(rows: Str, scene: fn()) {
+  scenarios.run(main, autostart: false, files: [("town.csv", "{header}{rows}")], scene)
+}
+
+const village = """
+  Prat,Cuartel,Plaza,100,no,,no,E
+  Colón,Plaza,Muelle,1200,yes,,yes,N
+  Costanera,Muelle,Cuartel,1300,no,,no,SW
+  Pasaje Sur,Plaza,Capilla,50,no,2.4,yes,S
+  Los Aromos,Capilla,Cancha,50,no,,yes,S
+  Salida,Muelle,Ruta 5,900,yes,,yes,E
+  """
+
+test "the turn list is printed, and the streets that are out of reach are named" with scenarios {
+  with_streets(village, () => {
+    expect run_command(usual_arguments) == CommandResult {
+      stdout: """
+        Start at Cuartel.
+        1.    100 m  drive    Head east on Prat to Plaza
+        2.  1,200 m  INSPECT  Turn left onto Colón to Muelle
+        3.  1,300 m  drive    Turn sharp left onto Costanera to Cuartel
+        Finish at Cuartel.
+
+        Inspects 1 of 4 listed streets. Out of reach:
+        Pasaje Sur, from Plaza to Capilla   too narrow for the truck
+        Los Aromos, from Capilla to Cancha  no legal way there
+        Salida, from Muelle to Ruta 5       no legal way back to the station
+
+        """,
+    }
+  })
+}
+
+test "a truck that just fits goes through" with scenarios {
+  with_streets(village, () => {
+    result = run_command("town.csv --station cuartel --truck-width 2,4")
+    expect result.stdout.contains("Inspects 3 of 4 listed streets.")
+  })
+}
+
+test "with nothing due, the truck stays home" with scenarios {
+  with_streets("Prat,Cuartel,Plaza,100,no,,no,", () => {
+    expect run_command(usual_arguments) == CommandResult {
+      stdout: "There's nothing to inspect, so stay at Cuartel.\n\nInspects 0 of 0 listed streets.\n",
+    }
+  })
+}
+
+test "a name can't send control characters to the terminal" with scenarios {
+  with_streets("A\u{1b},Cuartel,B\u{1b},1,no,,yes,\nC\u{1b},D\u{1b},E\u{1b},1,no,,yes,", () => {
+    result = run_command("town.csv --station B\u{1b} --truck-width 2")
+    expect result.exit_code == 0 and not result.stdout.contains("\u{1b}")
+  })
+}
+
+fn refused(message: Str) -> CommandResult {
+  CommandResult { exit_code: 2, stderr: "hydrants: {message}\n" }
+}
+
+test "bad input is refused, with no turn list" with scenarios {
+  with_streets(village, () => {
+    expect run_command("x.csv --station Cuartel --truck-width 2.5")
+      == refused("x.csv: no such file or folder")
+    expect run_command("town.csv --station Faro --truck-width 2.5")
+      == refused("town.csv: no street begins or ends at the station, Faro")
+    expect run_command("town.csv --station Cuartel --truck-width 0")
+      == refused("--truck-width must be meters, such as 2.45")
+    expect run_command("town.csv --station Cuartel").exit_code == 2
+  })
+}
