@@ -31,6 +31,16 @@ pub fn survey(town: Town) -> List<Status> {
   List.filled_by(town.streets.size, street => reach.status(town, street))
 }
 
+// A legal leg along each due street.
+pub fn due_legs(statuses: [Status]) -> List<Leg> {
+  var legs = List<Leg>()
+  for street, status in statuses {
+    if status is :due { legs.push(Leg { street }) }
+  }
+
+  legs
+}
+
 // For each junction, whether the truck can get there from the station, and back from there.
 type Reach { from_station: List<Bool>, to_station: List<Bool> }
 

@@ -26,4 +26,5 @@ test "the due streets are the model's" (sketches: List<Sketch>, station: Junctio
   town = model.sketched(sketches, station)
   due = model.due_streets(town)
   for street, status in survey(town) { expect (status is :due) == due.has(street) }
+  expect due_legs(survey(town)) == due.map(street => model.forward(street))
 }
