@@ -120,3 +120,15 @@ pub fn is_tour(town: Town, legs: [Leg]) -> Bool {
   end_of_drive(town, town.station, legs) == town.station
     and due_streets(town).all(street => legs.any(leg => leg.street == street))
 }
+
+// Whether these legs leave every junction as often as they enter it.
+pub fn is_balanced(town: Town, legs: [Leg]) -> Bool {
+  var starts = List<Size>(), ends = List<Size>()
+  for leg in legs {
+    street = town.streets[leg.street]
+    starts.push(if leg.is_reversed { street.to } else { street.from })
+    ends.push(if leg.is_reversed { street.from } else { street.to })
+  }
+
+  starts.sorted() == ends.sorted()
+}

@@ -1,0 +1,38 @@
+import ./model { Junction, Sketch, backward, forward, narrow, one_way, town_of, two_way }
+
+test "a street is driven again as often as it's needed" {
+  town = town_of([one_way(0, 1, 1), one_way(0, 1, 1), two_way(0, 1, 9), narrow(two_way(0, 1, 1))])
+  expect connections(town, [forward(0), forward(1)]) == [backward(2), backward(2)]
+  expect connections(town, [forward(0), backward(2)]).is_empty()
+}
+
+// The least distance in which each of `ends` can be driven to a different one of `starts`.
+fn cheapest_pairing(distances: [List<Int>], ends: [Size], starts: [Size]) -> Int {
+  end = ends.first() else return 0
+  Set.of(starts)
+      .keys()
+      .map(start => {
+        var others = copy starts
+        _ = others.remove(starts.find(start) else panic("it came from there"))
+        distances[end][start] + cheapest_pairing(distances, ends[1..], others)
+      })
+      .min()
+    else panic("there's a start for each end")
+}
+
+test "connections are legal, balance the duties, and are the cheapest that do" (
+  sketches: List<Sketch>,
+  station: Junction,
+) {
+  town = model.sketched(sketches, station)
+  duties = model.due_streets(town).map(street => forward(street))
+  added = connections(town, duties)
+  expect added.all(leg => model.end_of_drive(town, town.start_of(leg), [leg]) is not none)
+  expect model.is_balanced(town, duties + added)
+
+  few = duties.first_items(6)  // The model tries every pairing.
+  ends = few.map(leg => town.streets[leg.street].to)
+  starts = few.map(leg => town.streets[leg.street].from)
+  expect model.meters_of(town, connections(town, few))
+    == cheapest_pairing(model.distances(town), ends, starts)
+}
