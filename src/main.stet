@@ -2,11 +2,9 @@
 import cli
 import io
 import system
-import ./old_module { Pathfinder }
+import ./plans
 import ./report
 import ./street_file
-import ./surveys
-import ./tours { Tour }
 import ./towns { Town, Width }
 
 // Plans a drive from the station along every street that's due for hydrant checks.
@@ -33,11 +31,8 @@ fn run(options: Options) {
   truck_width = street_file.parse_width(options.truck_width)
     else fail Failure.bad_input("--truck-width must be meters, such as 2.45")
   town = read_town(options.streets, options.station, truck_width)
-  statuses = surveys.survey(town)
-  var pathfinder = Pathfinder.open(town)
-  tour = Tour.of(town, statuses, pathfinder.nearest_first_tour(town.station))
-    else fail Failure.no_valid_tour
-  Console.print("{report.turn_list(town, tour)}\n{report.coverage(town, statuses)}".trim_end())
+  plan = plans.make(town) else fail Failure.no_valid_tour
+  Console.print(report.of(town, plan).trim_suffix("\n"))
 }
 
 fn main() -> u8 {

@@ -32,8 +32,33 @@ test "the turn list is printed, and the streets that are out of reach are named"
         Los Aromos, from Capilla to Cancha  no legal way there
         Salida, from Muelle to Ruta 5       no legal way back to the station
 
+        Tour             Total  Inspecting  Connecting  Repeated
+        nearest-first  2,600 m     1,200 m     1,400 m       0 m
+        balanced       2,600 m     1,200 m     1,400 m       0 m
+        The turn list follows the balanced tour. The other is just as long.
+
         """,
     }
+  })
+}
+
+// The old rule finishes the triangle, and then has to go back for the dead end.
+const triangle_with_dead_end = """
+  Prat,Cuartel,Plaza,100,no,,yes,
+  Colón,Plaza,Muelle,100,no,,yes,
+  Costanera,Muelle,Cuartel,100,no,,yes,
+  Pasaje,Plaza,Capilla,30,no,,yes,
+  """
+
+test "the repeated distances are compared" with scenarios {
+  with_streets(triangle_with_dead_end, () => {
+    expect run_command(usual_arguments).stdout.ends_with("""
+      Tour           Total  Inspecting  Connecting  Repeated
+      nearest-first  560 m       330 m       230 m     230 m
+      balanced       360 m       330 m        30 m      30 m
+      The turn list follows the balanced tour, which is 200 m shorter.
+
+      """)
   })
 }
 
@@ -47,7 +72,17 @@ test "a truck that just fits goes through" with scenarios {
 test "with nothing due, the truck stays home" with scenarios {
   with_streets("Prat,Cuartel,Plaza,100,no,,no,", () => {
     expect run_command(usual_arguments) == CommandResult {
-      stdout: "There's nothing to inspect, so stay at Cuartel.\n\nInspects 0 of 0 listed streets.\n",
+      stdout: """
+        There's nothing to inspect, so stay at Cuartel.
+
+        Inspects 0 of 0 listed streets.
+
+        Tour           Total  Inspecting  Connecting  Repeated
+        nearest-first    0 m         0 m         0 m       0 m
+        balanced         0 m         0 m         0 m       0 m
+        The turn list follows the balanced tour. The other is just as long.
+
+        """,
     }
   })
 }

@@ -1,12 +1,17 @@
-// The parts of what the command prints.
+// What the command prints.
 import printf
 import unicode
+import ./plans { Plan, Planner }
 import ./surveys { Obstacle, Status }
 import ./tours { Tour }
 import ./towns { Town }
 import ./turns
 
-pub fn turn_list(town: Town, tour: Tour) -> Text {
+pub fn of(town: Town, plan: Plan) -> Text {
+  [turn_list(town, plan.tour), coverage(town, plan.statuses), comparison(town, plan)].join("\n")
+}
+
+fn turn_list(town: Town, tour: Tour) -> Text {
   station = printf.replace_control_chars(town.junctions[town.station])
   if tour.steps.is_empty() { return "There's nothing to inspect, so stay at {station}.\n" }
 
@@ -24,7 +29,7 @@ pub fn turn_list(town: Town, tour: Tour) -> Text {
 }
 
 // Counts the streets that are inspected, and names each listed one that isn't.
-pub fn coverage(town: Town, statuses: [Status]) -> Text {
+fn coverage(town: Town, statuses: [Status]) -> Text {
   var rows = List<List<Text>>()
   for index, street in town.streets {
     :unreachable(obstacle) = statuses[index] else continue
@@ -42,6 +47,41 @@ table explain(obstacle: Obstacle) -> Str {
   :too_narrow   => "too narrow for the truck"
   :no_way_there => "no legal way there"
   :no_way_back  => "no legal way back to the station"
+}
+
+fn comparison(town: Town, plan: Plan) -> Text {
+  rows: List<List<Text>> = [
+    ["Tour", "Total", "Inspecting", "Connecting", "Repeated"],
+    comparison_row(town, :nearest_first, plan.nearest_first),
+    comparison_row(town, :balanced, plan.balanced),
+  ]
+
+  "{unicode.format_table(rows, [:left, :right, :right, :right, :right])}{verdict(plan)}\n"
+}
+
+fn comparison_row(town: Town, planner: Planner, checked: Tour?) -> List<Text> {
+  tour = checked else return [title(planner), "invalid"]
+  inspecting = tour.meters_for(town, :inspect)
+  meters = [tour.meters, inspecting, tour.meters - inspecting, tour.meters_for(town, :repeat)]
+  [title(planner)] + meters.map(amount => distance(amount))
+}
+
+fn verdict(plan: Plan) -> Text {
+  chosen = "The turn list follows the {title(plan.winner)} tour"
+  rival = match plan.winner {
+    :balanced => plan.nearest_first
+    :nearest_first => plan.balanced
+  }
+
+  other = rival else return "{chosen}. The other broke a rule, which is a bug."
+  saving = other.meters - plan.tour.meters
+  if saving == 0 { return "{chosen}. The other is just as long." }
+  "{chosen}, which is {distance(saving)} shorter."
+}
+
+table title(planner: Planner) -> Text {
+  :nearest_first => "nearest-first"
+  :balanced      => "balanced"
 }
 
 fn distance(meters: Int) -> Text { "{meters.with_commas()} m" }

@@ -1,0 +1,30 @@
+import ./model { Junction, Sketch, backward, forward, listed, one_way, town_of, two_way }
+
+test "the shorter valid tour wins" {
+  town = town_of([listed(one_way(0, 1, 1)), two_way(1, 0, 5), two_way(1, 0, 9)])
+  statuses = surveys.survey(town)
+  short = [forward(0), forward(1)]
+  long = [forward(0), forward(2)]
+  illegal = [forward(0), backward(0)]  // This is the shortest of all.
+
+  expect choose(town, statuses, long, short)?.winner == :balanced
+  expect choose(town, statuses, short, long)?.winner == :nearest_first
+  expect choose(town, statuses, short, short)?.winner == :balanced
+  expect choose(town, statuses, illegal, long)?.winner == :balanced
+  expect choose(town, statuses, long, illegal)?.winner == :nearest_first
+  expect choose(town, statuses, illegal, illegal) is none
+}
+
+test "both planners pass the checks, and each due street is inspected once" (
+  sketches: List<Sketch>,
+  station: Junction,
+) {
+  town = model.sketched(sketches, station)
+  plan = make(town) else panic("there's no plan")
+  expect plan.nearest_first is some(first)
+    and plan.balanced is some(second)
+    and plan.tour.meters == min(first.meters, second.meters)
+
+  inspections = plan.tour.steps.filter(step => step.purpose is :inspect)
+  expect inspections.map(step => step.leg.street).sorted() == model.due_streets(town)
+}
