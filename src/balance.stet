@@ -1,17 +1,72 @@
 // Adds connections to the legs that a tour has to drive, its duties, until every junction can be
 // left as often as it's entered.
 import graph
+import random
 import ./towns { Leg, Town }
 
-// The cheapest legal legs that balance the duties. Each duty has to be on some round trip from the
-// station.
-pub fn connections(town: Town, duties: [Leg]) -> List<Leg> {
-  legal = town.legal_legs()
-  links =
-    legal.map(leg => Link { leg, capacity: duties.size, cost: town.streets[leg.street].meters })
+// On street grids, twice as many rounds only take about 1% more off the connecting distance.
+const improvement_rounds = 16
+
+// Returns the duties, each in a legal direction, followed by connections that balance them. Each
+// duty has to be on some round trip from the station.
+//
+// Finding the best directions is NP-hard where one-way and two-way streets mix. So this takes turns
+// at the best connections for the directions, and the best directions for the connections. No round
+// can make the result longer.
+pub fn balanced(town: Town, duties: [Leg], rounds: Size = improvement_rounds) -> List<Leg> {
+  var rng = random.new(1)  // The seed is fixed, so the same town always gets the same tour.
+  var directed = copy duties, added = connections(town, duties)
+  for _ in 0..rounds {
+    directed = redirected(town, directed + without_pairs(added), edit rng)
+    directed.truncate(duties.size)
+    added = connections(town, directed)
+  }
+
+  directed + added
+}
+
+// Leaves out each pair of equal legs, which `redirected` can add again wherever it's cheapest.
+fn without_pairs(legs: [Leg]) -> List<Leg> {
+  var unpaired = Set<Leg>()
+  for leg in legs {
+    if not unpaired.add(leg) { _ = unpaired.swap_remove(leg) }
+  }
+
+  unpaired.keys()
+}
+
+// Directs the two-way legs so that the whole is cheapest to balance with pairs of connections. An
+// even number of the legs have to meet at each junction.
+//
+// Reversing a leg shifts a surplus of two along it for nothing, as two connections would at a cost.
+// So this is a flow that's counted in twos.
+fn redirected(town: Town, take legs: List<Leg>, edit rng: random.Rng) -> List<Leg> {
+  var reversible = List<Size>()
+  for index, edit leg in legs {
+    if town.streets[leg.street].is_one_way { continue }
+    reversible.push(index)
+
+    // Many answers are equally cheap. A random start finds a different one in each round, and that
+    // often allows cheaper connections.
+    if rng.chance(0.5) { leg = leg.opposite() }
+  }
+
+  reversals = reversible.map(index => Link { leg: legs[index].opposite(), capacity: 1, cost: 0 })
+  pairs = surpluses(town, legs).map(surplus => surplus / 2)
+  flow = cheapest_flow(town, reversals + road_links(town, legs.size), pairs)
+  for link, index in reversible {
+    if flow[link] > 0 { legs[index] = legs[index].opposite() }
+  }
+
+  legs
+}
+
+// The cheapest legal legs that balance the duties, in the directions that those are given in.
+fn connections(town: Town, duties: [Leg]) -> List<Leg> {
+  links = road_links(town, duties.size)
   var added = List<Leg>()
   for index, passes in cheapest_flow(town, links, surpluses(town, duties)) {
-    added.grow_by(passes, legal[index])
+    added.grow_by(passes, links[index].leg)
   }
 
   added
@@ -30,6 +85,11 @@ fn surpluses(town: Town, legs: [Leg]) -> List<Int> {
 
 // A way for a flow to go from the start of a leg to its end.
 type Link { leg: Leg, capacity: Size, cost: u32 }
+
+// A link for each legal leg, which costs its length.
+fn road_links(town: Town, capacity: Size) -> List<Link> {
+  town.legal_legs().map(leg => Link { leg, capacity, cost: town.streets[leg.street].meters })
+}
 
 // How much each link carries, when every surplus is moved to a shortage at the least cost.
 fn cheapest_flow(town: Town, links: [Link], surplus: [Int]) -> List<u32> {

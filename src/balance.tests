@@ -36,3 +36,25 @@ test "connections are legal, balance the duties, and are the cheapest that do" (
   expect model.meters_of(town, connections(town, few))
     == cheapest_pairing(model.distances(town), ends, starts)
 }
+
+test "two-way streets are turned to make a loop" {
+  town = town_of([one_way(0, 1, 10), two_way(2, 1, 10), two_way(0, 2, 10)])
+  expect balanced(town, [forward(0), forward(1), forward(2)])
+    == [forward(0), backward(1), backward(2)]
+}
+
+test "each round keeps the duties legal and balanced, and adds no distance" (
+  sketches: List<Sketch>,
+  station: Junction,
+) {
+  town = model.sketched(sketches, station)
+  due = model.due_streets(town)
+  var longest = model.no_way
+  for rounds in 0..4 {
+    legs = balanced(town, due.map(street => forward(street)), rounds)
+    expect legs[..due.size].map(leg => leg.street) == due and model.is_balanced(town, legs)
+    expect legs.all(leg => model.end_of_drive(town, town.start_of(leg), [leg]) is not none)
+    expect model.meters_of(town, legs) <= longest
+    longest = model.meters_of(town, legs)
+  }
+}

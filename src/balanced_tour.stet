@@ -9,7 +9,7 @@ import ./turns
 // `due` has a legal leg along each due street.
 pub fn plan(town: Town, due: [Leg], edit pathfinder: Pathfinder) -> List<Leg> {
   duties = due + groups.join(town, due, edit pathfinder)
-  legs = circuit(town, duties + balance.connections(town, duties))
+  legs = circuit(town, balance.balanced(town, duties))
   shortened(town, due, legs, edit pathfinder)
 }
 

@@ -1,5 +1,6 @@
 import ./model { Junction, Sketch, backward, forward, listed, one_way, town_of, two_way }
 import ./surveys
+import ./towns { Street }
 
 fn tour_of(town: Town) -> List<Leg> {
   var pathfinder = Pathfinder.open(town)
@@ -28,4 +29,24 @@ test "a needless detour is cut out" {
 test "the balanced tour is valid" (sketches: List<Sketch>, station: Junction) {
   town = model.sketched(sketches, station)
   expect model.is_tour(town, tour_of(town))
+}
+
+// Square blocks of 100 m, with every street two-way and listed.
+fn grid(side: Size) -> Town {
+  var streets = List<Street>()
+  for junction in 0..side * side {
+    if junction % side > 0 { streets.push(listed(two_way(junction - 1, junction, 100))) }
+    if junction >= side {
+      streets.push(listed(two_way(junction - side, junction, 100)))
+    }
+  }
+
+  town_of(streets)
+}
+
+// Three streets meet at 16 junctions on the edge, so at least 8 of the 60 have to be repeated.
+test "a grid gets the shortest tour there is" {
+  town = grid(6)
+  legs = tour_of(town)
+  expect model.is_tour(town, legs) and model.meters_of(town, legs) == 6_800
 }
