@@ -1,0 +1,106 @@
+#!/usr/bin/env python3
+"""Runs the built program on a grid city, and follows the printed turn list as a driver would.
+
+An argument sets how many junctions there are on each side.
+"""
+import os
+import random
+import re
+import subprocess
+import sys
+from collections import namedtuple
+
+SIDE = int(sys.argv[1]) if len(sys.argv) > 1 else 60
+STATION = (0, 0)
+HEADINGS = {"north": (0, 1), "east": (1, 0), "south": (0, -1), "west": (-1, 0)}
+
+Street = namedtuple("Street", "name start end meters is_one_way is_narrow is_listed")
+
+
+def label(junction):
+    return "%d-%d" % junction
+
+
+def make_city():
+    """Half of the avenues are one-way, in alternating directions. The edge is open both ways."""
+    rng = random.Random(1)
+    for name, point in (("Calle", lambda a, b: (a, b)), ("Avenida", lambda a, b: (b, a))):
+        for line in range(SIDE):
+            is_inner = 0 < line < SIDE - 1
+            is_one_way = is_inner and rng.random() < 0.5
+            for block in range(SIDE - 1):
+                ends = [point(line, block), point(line, block + 1)]
+                yield Street(f"{name} {line}", *(ends[::-1] if line % 2 else ends),
+                             rng.randint(80, 160), is_one_way, is_inner and rng.random() < 0.15,
+                             rng.random() < 0.4)
+
+
+def run_program(streets):
+    compass = {step: name[0] for name, step in HEADINGS.items()}
+    answer = {True: "yes", False: "no"}
+    with open("city.csv", "w") as file:
+        print("street,from,to,meters,one_way,max_width,inspect,heading", file=file)
+        for s in streets:
+            heading = compass[s.end[0] - s.start[0], s.end[1] - s.start[1]]
+            print(s.name, label(s.start), label(s.end), s.meters, answer[s.is_one_way],
+                  "2.4" if s.is_narrow else "", answer[s.is_listed], heading, sep=",", file=file)
+    arguments = ["city.csv", "--station", label(STATION), "--truck-width", "2.5"]
+    return subprocess.check_output([os.environ["PROGRAM"], *arguments], text=True)
+
+
+def reached(links):
+    neighbors = {}
+    for start, end in links:
+        neighbors.setdefault(start, []).append(end)
+    seen, pending = {STATION}, [STATION]
+    while pending:
+        fresh = set(neighbors.get(pending.pop(), [])) - seen
+        seen |= fresh
+        pending += fresh
+    return seen
+
+
+def follow(turn_list, legal):
+    """Returns each street that's driven, and whether it's inspected then."""
+    at, (dx, dy), passes = STATION, (0, 0), []
+    for line in turn_list.splitlines()[1:-1]:
+        meters, job, action, name, goal = re.fullmatch(
+            r" *\d+\. +([\d,]+) m +(\w+) +(.+?) (?:on|onto) (.+) to (.+)", line).groups()
+        turns = {"Continue": (dx, dy), "Turn right": (dy, -dx), "Turn left": (-dy, dx),
+                 "Turn around": (-dx, -dy)}
+        dx, dy = turns[action] if passes else HEADINGS[action.removeprefix("Head ")]
+        driven = 0
+        while label(at) != goal:
+            ahead = (at[0] + dx, at[1] + dy)
+            street = legal[at, ahead]
+            assert street.name == name, line
+            passes.append((street, job == "INSPECT"))
+            at, driven = ahead, driven + street.meters
+        assert f"{driven:,}" == meters, line
+    assert at == STATION
+    return passes
+
+
+streets = list(make_city())
+legal = {(s.start, s.end): s for s in streets if not s.is_narrow}
+legal |= {(s.end, s.start): s for s in legal.values() if not s.is_one_way}
+in_reach = reached(legal) & reached((end, start) for start, end in legal)
+listed = {s for s in streets if s.is_listed}
+due = {s for s in listed if not s.is_narrow and {s.start, s.end} <= in_reach}
+
+turn_list, coverage, comparison = run_program(streets).split("\n\n")
+passes = follow(turn_list, legal)
+assert sorted(street for street, is_inspected in passes if is_inspected) == sorted(due)
+
+named = [line.split("  ")[0] for line in coverage.splitlines()[1:]]
+assert sorted(named) == sorted(
+    f"{s.name}, from {label(s.start)} to {label(s.end)}" for s in listed - due)
+
+old, new = ([int(number.replace(",", "")) for number in re.findall(r"[\d,]+", line)]
+            for line in comparison.splitlines()[1:3])
+total = sum(street.meters for street, _ in passes)
+inspecting = sum(street.meters for street in due)
+distinct = sum(street.meters for street in {street for street, _ in passes})
+assert new == [total, inspecting, total - inspecting, total - distinct]
+assert new[2] < 0.75 * old[2], "the balanced tour should save a quarter of the connecting distance"
+print(comparison, end="")
