@@ -16,3 +16,20 @@
 3. The drive starts and ends at the station, and each street begins where the last one ended.
 4. The truck is never sent the wrong way along a one-way street, or into one that's too narrow.
 5. Of the old tour and the balanced one, we get the shorter that keeps these rules.
+
+## Other rules
+- A listed street is inspected the first time that the truck drives it.
+- If the two tours are equally long, the balanced one is chosen.
+- The same file and options always give the same tour.
+- A truck that's exactly as wide as a street's limit may use it.
+- A width has at most two decimal places, after a point or a comma.
+- A length is from 1 to 4,294,967,295 meters.
+- Junction names that differ only in case, or in spaces at either end, are the same junction. Accents
+  count. The first spelling in the file is the one that's printed.
+- Two rows with the same ends are two streets.
+- Sí and si mean yes, and the headings O, SO and NO mean W, SW and NW.
+- A blank one_way or inspect is refused. Empty rows and unknown columns are ignored.
+- The station has to be a junction in the file.
+- If no listed street can be reached, the truck stays at the station.
+- The turn list puts several streets on one line only if they have the same name and heading, and
+  the truck inspects all of them or none.

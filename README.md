@@ -1,2 +1,75 @@
 # The Hydrant Inspection Drive
-Plans a fire truck's drive along every street that's due for hydrant checks.
+Plans a fire truck's drive from the station along every street that's due for hydrant checks.
+
+It makes two tours, and prints the turn list of the shorter valid one.
+- **Nearest-first** comes from the station's old C module, in legacy/. It always heads for the
+  nearest unchecked street.
+- **Balanced** joins the separate groups of streets, adds cheap connections until every junction can
+  be left as often as it's entered, and drives the result as one loop. The C module's pathfinder
+  still finds the joins, and the drives between inspections. It isn't always the shortest possible.
+
+## Running it
+Build it with `stet build`, which needs a C compiler. Keep main.foreign beside the program.
+
+    $ tmp/main examples/village.csv --station Cuartel --truck-width 2.5
+    Start at Cuartel.
+     1.  230 m  INSPECT  Head east on Prat to Mercado
+     2.  110 m  drive    Turn around onto Prat to Plaza
+     3.   90 m  INSPECT  Turn left onto Los Aromos to Cancha
+     4.   90 m  drive    Turn around onto Los Aromos to Plaza
+     5.  140 m  INSPECT  Continue on Colón to Escuela
+     6.  110 m  INSPECT  Turn right onto O'Higgins to Iglesia
+     7.  230 m  drive    Turn around onto O'Higgins to Posta
+     8.  200 m  INSPECT  Continue on Costanera to Muelle
+     9.  200 m  drive    Turn around onto Costanera to Posta
+    10.  140 m  drive    Turn right onto Lautaro to Cuartel
+    Finish at Cuartel.
+
+    Inspects 6 of 8 listed streets. Out of reach:
+    Pasaje Sur, from Mercado to Caleta    too narrow for the truck
+    Salida Norte, from Iglesia to Ruta 5  no legal way back to the station
+
+    Tour             Total  Inspecting  Connecting  Repeated
+    nearest-first  1,780 m       770 m     1,010 m     750 m
+    balanced       1,540 m       770 m       770 m     510 m
+    The turn list follows the balanced tour, which is 240 m shorter.
+
+Connecting is all the driving that isn't inspecting. Repeated is the part of that along streets which
+the truck has already driven.
+
+It exits with 0 once it has a plan, even if some streets are out of reach, with 2 for bad input, and
+with 1 if neither tour passes the checks. A town of 7,000 streets takes about 4 seconds, and one of
+70,000 about a minute and a half.
+
+## The street file
+It's a UTF-8 CSV file, with commas or semicolons. Each row is one *street*, which means the stretch
+between two junctions, so a long avenue has many rows. Include the streets that aren't due, since the
+truck may need them.
+
+| Column | Holds |
+|-|-|
+| street | Its name |
+| from, to | The names of the junctions at its ends |
+| meters | Its length, as a whole number |
+| one_way | yes if it may only be driven from `from` to `to`, or else no |
+| max_width | The widest truck that may use it, in meters, or blank for any |
+| inspect | yes if it's listed for hydrant checks, or else no |
+| heading | N, NE, E, SE, S, SW, W or NW, going from `from` to `to`. It may be blank or left out, and then the turn list can't say left or right |
+
+## What's proved
+Nothing is proved about the C module or the balanced planner. Instead, each tour is checked on every
+run, and the check is proved to accept exactly the valid ones. So for the streets as they were read,
+and whatever the planners propose, the chosen tour:
+- starts and ends at the station, with no gaps
+- never goes the wrong way along a one-way street, or into one that's too narrow
+- inspects a listed street exactly once if any legal round trip goes along it, and marks each other
+  listed street as out of reach. The search for reachable junctions is itself checked on every run
+- is one of the two proposed, and no longer than the other if that's valid too.
+
+## What's only tested
+- That both planners do come up with a valid tour, that the pathfinder's drives are the shortest, and
+  that the connections balance each junction as cheaply as their directions allow. These are compared
+  with plain models, on generated towns. If the C module crashes, or misses a drive that the balanced
+  planner needs, the command stops with no turn list.
+- Reading the file, and all that's printed: the turn list, the streets that are out of reach with
+  their reasons, and the comparison. test/city.py follows a printed turn list as a driver would.
