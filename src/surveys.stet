@@ -104,12 +104,14 @@ proof fn stays_in_reach(town: Town, reach: Reach, trip: [Leg]) {
   claim reach.covers(town, trip)
 
   if rules.is_round_trip(town, trip) {
+    // Working forward from the trip's start, each junction on it is reached from the station.
     prove every count in 0..=trip.size {
       is_marked(reach.from_station, rules.position(town, trip, count))
     } by {
       was_reached(town, reach, trip, count)
     }
 
+    // Working backward from its end, each one leads to the station.
     prove every count in 0..=trip.size {
       is_marked(reach.to_station, rules.position(town, trip, count))
     } by {

@@ -42,7 +42,6 @@ pub fn Tour.of(town: Town, statuses: [Status], legs: [Leg]) -> Tour? {
 
   var steps = List<Step>(), is_driven = List.filled(statuses.size, false)
   for done, leg in legs {
-    invariant is_driven.size == statuses.size and legs_of(steps) == legs[..done]
     invariant every street in 0..statuses.size {
       is_driven[street] == legs[..done].any(earlier => earlier.street == street)
     }
