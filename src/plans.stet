@@ -42,6 +42,30 @@ pub fn make(town: Town) -> Plan? {
     }
   }
 
+  // Each planner is asked once, about this town.
+  claim Pathfinder.nearest_first_tour.calls.size == 1 and balanced_tour.plan.calls.size == 1
+  claim before Pathfinder.open(mapped) { mapped == town }
+  claim before Pathfinder.nearest_first_tour(_, station) { station == town.station }
+  claim before balanced_tour.plan(planned, due, _) {
+    planned == town and due == surveys.due_legs(surveys.survey(town))
+  }
+
+  // The plan compares just what they proposed, and there's no plan only if both fail the check.
+  claim every Pathfinder.nearest_first_tour(_, _) returned old_legs {
+    every balanced_tour.plan(_, _, _) returned new_legs {
+      is_choice(town, surveys.survey(town), old_legs, new_legs, result)
+    }
+  }
+
+  // The volunteers never drive further than a proposal that keeps the rules would have taken them.
+  claim every Pathfinder.nearest_first_tour(_, _) returned legs {
+    if result is some(plan) { is_no_worse(town, plan, legs) }
+  }
+
+  claim every balanced_tour.plan(_, _, _) returned legs {
+    if result is some(plan) { is_no_worse(town, plan, legs) }
+  }
+
   statuses = surveys.survey(town)
   var pathfinder = Pathfinder.open(town)
   old_legs = pathfinder.nearest_first_tour(town.station)
@@ -53,16 +77,7 @@ pub fn make(town: Town) -> Plan? {
 fn choose(town: Town, statuses: [Status], old_legs: [Leg], new_legs: [Leg]) -> Plan? {
   require statuses.size == town.streets.size
 
-  spec is_old_valid = tours.is_valid(town, statuses, old_legs)
-  spec is_new_valid = tours.is_valid(town, statuses, new_legs)
-  claim (result is not none) == (is_old_valid or is_new_valid)
-  claim if result is some(plan) {
-    legs = tours.legs_of(plan.tour.steps)
-    tours.is_valid(town, statuses, legs)
-      and legs == (if plan.winner is :balanced { new_legs } else { old_legs })
-      and (not is_old_valid or rules.length(town, legs) <= rules.length(town, old_legs))
-      and (not is_new_valid or rules.length(town, legs) <= rules.length(town, new_legs))
-  }
+  claim is_choice(town, statuses, old_legs, new_legs, result)
 
   nearest_first = Tour.of(town, statuses, old_legs)
   balanced = Tour.of(town, statuses, new_legs)
@@ -71,4 +86,38 @@ fn choose(town: Town, statuses: [Status], old_legs: [Leg], new_legs: [Leg]) -> P
   }
 
   Plan { statuses, nearest_first, balanced, winner: :nearest_first, tour: try nearest_first }
+}
+
+// Whether a plan files each proposal under its own planner, and follows the shorter valid one.
+spec fn is_choice(
+  town: Town,
+  statuses: [Status],
+  old_legs: [Leg],
+  new_legs: [Leg],
+  choice: Plan?,
+) -> Bool {
+  is_old_valid = tours.is_valid(town, statuses, old_legs)
+  is_new_valid = tours.is_valid(town, statuses, new_legs)
+  plan = choice else return not is_old_valid and not is_new_valid
+  is_old_shorter = rules.length(town, old_legs) < rules.length(town, new_legs)
+  does_old_win = is_old_valid and (is_old_shorter or not is_new_valid)
+
+  plan.statuses == statuses
+    and is_checked_proposal(town, statuses, old_legs, plan.nearest_first)
+    and is_checked_proposal(town, statuses, new_legs, plan.balanced)
+    and (plan.winner is :nearest_first) == does_old_win
+    and plan.tour == if does_old_win { plan.nearest_first } else { plan.balanced }
+}
+
+// Whether `checked` has exactly these legs and their length, or is none because they're invalid.
+spec fn is_checked_proposal(town: Town, statuses: [Status], legs: [Leg], checked: Tour?) -> Bool {
+  tour = checked else return not tours.is_valid(town, statuses, legs)
+  tours.is_valid(town, statuses, legs)
+    and tours.legs_of(tour.steps) == legs
+    and tour.meters == rules.length(town, legs)
+}
+
+spec fn is_no_worse(town: Town, plan: Plan, legs: [Leg]) -> Bool {
+  not rules.is_tour(town, legs)
+    or rules.length(town, tours.legs_of(plan.tour.steps)) <= rules.length(town, legs)
 }

@@ -28,3 +28,11 @@ test "both planners pass the checks, and each due street is inspected once" (
   inspections = plan.tour.steps.filter(step => step.purpose is :inspect)
   expect inspections.map(step => step.leg.street).sorted() == model.due_streets(town)
 }
+
+test "a short but illegal tour from the C module is never driven" {
+  town = town_of([listed(one_way(0, 1, 1)), two_way(1, 0, 5)])
+  Pathfinder.nearest_first_tour.answer_next([forward(0), backward(0)])
+  plan = make(town) else panic("there's no plan")
+  expect plan.nearest_first is none and plan.winner is :balanced
+  expect plan.tour.steps.map(step => step.leg) == [forward(0), forward(1)]
+}

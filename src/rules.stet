@@ -22,6 +22,18 @@ pub spec fn is_round_trip(town: Town, legs: [Leg]) -> Bool {
   }
 }
 
+// Whether these legs keep every rule. They're a legal round trip, and go along each listed street
+// that any legal round trip does.
+pub spec fn is_tour(town: Town, legs: [Leg]) -> Bool {
+  is_round_trip(town, legs) and every trip: List<Leg> {
+    if is_round_trip(town, trip) {
+      every leg in trip {
+        if town.streets[leg.street].is_listed { legs.any(own => own.street == leg.street) }
+      }
+    }
+  }
+}
+
 // These two are -1, which is no junction, for a street that doesn't exist.
 pub spec fn origin(town: Town, leg: Leg) -> Int {
   street = town.streets.get(leg.street) else return -1
