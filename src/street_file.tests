@@ -1,3 +1,5 @@
+import random
+
 const header = "street,from,to,meters,one_way,max_width,inspect\n"
 
 // The message for a file that's refused, with the station at A.
@@ -68,4 +70,103 @@ test "a damaged file is read or refused, and never causes a panic" (position: u1
   index = Int(position) % file.size
   if new_byte is some(byte) { file[index] = byte } else { file.truncate(index) }
   _ = refusal(file)
+}
+
+// The ways in which a cell can be written, beside what each one means.
+table Place | written: Str     | meaning: Int {
+  cuartel   | "Cuartel"        | 0
+  shouted   | " CUARTEL\u{a0}" | 0
+  nuble     | "Ñuble"          | 1
+  two_chars | "n\u{303}uble"   | 1
+  no_accent | "Nuble"          | 2
+  separated | "Prat, 1; \"2\"" | 3
+}
+
+table Answer | written: Str | meaning: Bool {
+  yes        | "yes"        | true
+  accented   | " SÍ"        | true
+  si         | "si"         | true
+  no         | "no"         | false
+  padded_no  | "No "        | false
+}
+
+type Centimeters = Int where 1 <= it <= 999
+
+data Draft {
+  name: Place,
+  from: Place,
+  to: Place,
+  meters: Length,
+  one_way: Answer,
+  max_width: Centimeters?,
+  inspect: Answer,
+  heading: Heading?,
+  has_decimal_comma: Bool,
+  follows_empty_row: Bool,
+}
+
+const draft_columns: List<Text> = [
+  "Street", "FROM", "to", " meters", "one_way", "max_width", "inspect", "heading", "notes",
+]
+
+const compass_points: List<Text> = ["N", "NE", "E", "SE", "S", "SW", "W", "NW"]
+
+fn Draft.cells(self) -> List<Text> {
+  mark = if @has_decimal_comma { "," } else { "." }
+  width: Text = @max_width.map(cm => "{cm / 100}{mark}{(cm % 100).zero_pad(2)}") else ""
+  heading: Text = @heading.map(point => compass_points[Int(point)]) else ""
+  [
+    @name.written,
+    @from.written,
+    @to.written,
+    "{@meters}",
+    @one_way.written,
+    width,
+    @inspect.written,
+    heading,
+    "no",
+  ]
+}
+
+// Writes a file whose columns are in an order that depends on the seed.
+fn file_of(drafts: [Draft], separator: csv.Separator, seed: u64) -> Text {
+  var order = List.filled_by(draft_columns.size, column => column), rng = random.new(seed)
+  rng.shuffle(edit order)
+
+  var writer = csv.Writer.for_programs(separator)
+  writer.write_row(order.map(column => draft_columns[column]))
+  for draft in drafts {
+    if draft.follows_empty_row { writer.write_row(order.map(_ => "")) }
+    cells = draft.cells()
+    writer.write_row(order.map(column => cells[column]))
+  }
+
+  writer.take_text()
+}
+
+test "every row reaches the town as it was written" (
+  drafts: List<Draft>,
+  has_semicolons: Bool,
+  seed: u64,
+) {
+  station = drafts.last()?.to else return
+  file = file_of(drafts, if has_semicolons { ';' } else { ',' }, seed)
+  town = parse(file, station.written, 2.5)
+
+  var places = List<Place>()  // in the spelling that comes first
+  for place in drafts.flat_map(draft => [draft.from, draft.to]) {
+    if not places.any(known => known.meaning == place.meaning) { places.push(place) }
+  }
+
+  meanings = places.map(place => place.meaning)
+  expect town.junctions == places.map(place => Text(unicode.trim(place.written)))
+  expect meanings[town.station] == station.meaning and town.streets.size == drafts.size
+  for index, draft in drafts {
+    street = town.streets[index]
+    expect street.name == unicode.trim(draft.name.written)
+    expect (meanings[street.from], meanings[street.to]) == (draft.from.meaning, draft.to.meaning)
+    expect street.meters == draft.meters and street.heading == draft.heading
+    expect street.is_one_way == draft.one_way.meaning and street.is_listed == draft.inspect.meaning
+    expect street.max_width.map(width => width.units) == draft.max_width.map(cm => Int(cm))
+  }
 }
