@@ -1,6 +1,8 @@
 // Reads a town from a CSV file that has a row for each street between two junctions.
 import csv
 import unicode
+import ./file_rules
+import ./sheets { Row, Sheet }
 import ./towns { Heading, Length, Meters, Street, Town, Width }
 
 pub type Problem =
@@ -28,94 +30,138 @@ const required_columns: List<Text> = [
 ]
 
 pub fn parse(bytes: [u8], station_name: Str, truck_width: Width) -> Town {
-  text = bytes.utf8() else fail Problem.not_utf8
-  var junctions = Junctions {}
-  streets = read_streets(text, edit junctions) catch csv.ParseError(error) {
-    fail Problem.bad_csv(error)
+  claim if succeeds {
+    bytes.utf8() is some(text)
+      and file_rules.describes(sheets.read(text), result.junctions, result.streets)
   }
 
+  claim if succeeds {
+    file_rules.are_distinct(result.junctions)
+      and file_rules.is_named(result.junctions, result.station, station_name)
+      and result.truck_width == truck_width
+  }
+
+  text = bytes.utf8() else fail Problem.not_utf8
+  sheet = sheets.read(text) catch csv.ParseError(error) { fail Problem.bad_csv(error) }
+  for column in required_columns {
+    if not sheet.columns.has(column) { fail Problem.missing_column(column) }
+  }
+
+  var junctions = Junctions {}
+  streets = read_streets(sheet, edit junctions)
   station = junctions.indexes.get(unicode.name_key(station_name))
     else fail Problem.unknown_station(station_name)
   Town { junctions: junctions.names, streets, station, truck_width }
 }
 
 // Reads meters, with a decimal point or a decimal comma.
-pub fn parse_width(text: Str) -> Width? { Width.of(try Meters.read(text.replace(",", "."))) }
+pub fn parse_width(text: Str) -> Width? {
+  claim if result is some(width) { file_rules.is_width(text, width) }
+
+  Width.of(try Meters.read(text.replace(",", ".")))
+}
 
 // The junctions seen so far, each under the first spelling of its name.
 type Junctions { names: List<Text> = [], indexes: Map<Text, Size> = Map() }
+  claim every key, index in @indexes {
+    index < @names.size and unicode.name_key(@names[index]) == key
+  }
+  claim every index, name in @names { @indexes.get(unicode.name_key(name)) == index }
 
 fn Junctions.index_of(edit self, name: Str) -> Size {
+  claim file_rules.is_named(@names, result, name) and (old @names).is_prefix_of(@names)
+
   index = @indexes.get_or_insert(unicode.name_key(name), @names.size)
   if index == @names.size { @names.push(name) }
   index
 }
 
-fn read_streets(text: Str, edit junctions: Junctions) -> List<Street> {
-  var reader = csv.named_reader(text, csv.guess_separator(text))
-  reader.rename_columns(name => unicode.name_key(name))
-  for column in required_columns {
-    if not reader.names.has(column) { fail Problem.missing_column(column) }
-  }
+fn read_streets(sheet: Sheet, edit junctions: Junctions) -> List<Street> {
+  claim if succeeds { file_rules.describes(sheet, junctions.names, result) }
 
+  rows = sheet.rows.filter(row => not row.cells.all(cell => cell.is_blank()))
+  prove rows == file_rules.filled(sheet.rows)
   var streets = List<Street>()
-  while reader.next() {
-    if reader.row.all(cell => cell.is_blank()) { continue }
-    streets.push(Street {
-      name: read_name(reader, "street"),
-      from: junctions.index_of(read_name(reader, "from")),
-      to: junctions.index_of(read_name(reader, "to")),
-      meters: read_length(reader, "meters"),
-      is_one_way: read_answer(reader, "one_way"),
-      max_width: read_width_limit(reader, "max_width"),
-      is_listed: read_answer(reader, "inspect"),
-      heading: read_heading(reader, "heading"),
-    })
+  for done, row in rows {
+    invariant streets.size == done
+    invariant every i in 0..done { file_rules.is_street(sheet.columns, rows[i], streets[i]) }
+    invariant every i in 0..done {
+      file_rules.has_ends(sheet.columns, rows[i], junctions.names, streets[i])
+    }
+
+    streets.push(read_street(Cells { columns: sheet.columns, row }, edit junctions))
   }
 
   streets
 }
 
-fn read_cell(reader: csv.Reader, column: Str) -> Text {
-  unicode.trim(reader.get(column) else panic("the header was checked"))
+// A row, whose cells are found by the names of their columns.
+type Cells { columns: [Text], row: read Row }
+
+fn read_street(cells: Cells, edit junctions: Junctions) -> Street {
+  claim if succeeds { file_rules.is_street(cells.columns, cells.row, result) }
+  claim if succeeds {
+    file_rules.has_ends(cells.columns, cells.row, junctions.names, result)
+  }
+
+  claim (old junctions.names).is_prefix_of(junctions.names)
+
+  Street {
+    name: read_name(cells, "street"),
+    from: junctions.index_of(read_name(cells, "from")),
+    to: junctions.index_of(read_name(cells, "to")),
+    meters: read_length(cells, "meters"),
+    is_one_way: read_answer(cells, "one_way"),
+    max_width: read_width_limit(cells, "max_width"),
+    is_listed: read_answer(cells, "inspect"),
+    heading: read_heading(cells, "heading"),
+  }
 }
 
-fn bad_cell(reader: csv.Reader, column: Str, expected: Str) -> Problem {
-  :bad_cell(BadCell { line: reader.line, column, expected })
+fn Cells.get(self, column: Str) -> Text? { unicode.trim(@row.cells[try @columns.find(column)]) }
+
+fn read_cell(cells: Cells, column: Str) -> Text {
+  claim file_rules.cell(cells.columns, cells.row, column) == result
+
+  cells.get(column) else panic("the header was checked")
 }
 
-fn read_name(reader: csv.Reader, column: Str) -> Text {
-  name = read_cell(reader, column)
-  if name.is_empty() { fail bad_cell(reader, column, "a name") }
+fn bad_cell(cells: Cells, column: Str, expected: Str) -> Problem {
+  :bad_cell(BadCell { line: cells.row.line, column, expected })
+}
+
+fn read_name(cells: Cells, column: Str) -> Text {
+  name = read_cell(cells, column)
+  if name.is_empty() { fail bad_cell(cells, column, "a name") }
   name
 }
 
-fn read_length(reader: csv.Reader, column: Str) -> Length {
-  if read_cell(reader, column).parse_digits(10) is some(number)
+fn read_length(cells: Cells, column: Str) -> Length {
+  if read_cell(cells, column).parse_digits(10) is some(number)
       and Length.of(number) is some(length) {
     return length
   }
 
-  fail bad_cell(reader, column, "a whole number from 1 to {u32.max_value()}")
+  fail bad_cell(cells, column, "a whole number from 1 to {u32.max_value()}")
 }
 
-fn read_answer(reader: csv.Reader, column: Str) -> Bool {
-  match unicode.name_key(read_cell(reader, column)) {
+fn read_answer(cells: Cells, column: Str) -> Bool {
+  match unicode.name_key(read_cell(cells, column)) {
     "yes" | "sí" | "si" => true
     "no" => false
-    else => fail bad_cell(reader, column, "yes or no")
+    else => fail bad_cell(cells, column, "yes or no")
   }
 }
 
-fn read_width_limit(reader: csv.Reader, column: Str) -> Width? {
-  text = read_cell(reader, column)
+fn read_width_limit(cells: Cells, column: Str) -> Width? {
+  text = read_cell(cells, column)
   if text.is_empty() { return none }
-  parse_width(text) else fail bad_cell(reader, column, "blank, or meters such as 2.45")
+  parse_width(text) else fail bad_cell(cells, column, "blank, or meters such as 2.45")
 }
 
 // The column is optional. In Spanish, west is O.
-fn read_heading(reader: csv.Reader, column: Str) -> Heading? {
-  match unicode.name_key(try reader.get(column)) {
+fn read_heading(cells: Cells, column: Str) -> Heading? {
+  match unicode.name_key(try cells.get(column)) {
     "" => none
     "n" => :north
     "ne" => :northeast
@@ -125,6 +171,6 @@ fn read_heading(reader: csv.Reader, column: Str) -> Heading? {
     "sw" | "so" => :southwest
     "w" | "o" => :west
     "nw" | "no" => :northwest
-    else => fail bad_cell(reader, column, "blank, or one of N, NE, E, SE, S, SW, W and NW")
+    else => fail bad_cell(cells, column, "blank, or one of N, NE, E, SE, S, SW, W and NW")
   }
 }

@@ -65,6 +65,11 @@ test "a bad file is refused" {
   expect refusal("{header}Prat,B,C,1,no,,no") == "no street begins or ends at the station, A"
 }
 
+test "a column that's there twice is refused, since the two could disagree" {
+  file = "{each("one_way", " One_Way")},{header}no,Prat,A,B,1,yes,,no"
+  expect parse(file, "A", 2.5) fails :bad_csv(csv.ParseError { kind: :duplicate_column, .. })
+}
+
 test "a damaged file is read or refused, and never causes a panic" (position: u16, new_byte: u8?) {
   var file = copy "{header}\"Prat\",A,B,120,yes,,no\nColón,B,C,80,no,2.45,yes\n".bytes
   index = Int(position) % file.size
