@@ -2,6 +2,7 @@
 import cli
 import io
 import system
+import ./file_rules
 import ./plans
 import ./report
 import ./street_file
@@ -20,6 +21,29 @@ Options is cli.Cli {
 
 type Failure = bad_input(Text) | no_valid_tour
 
+// These link the proved steps. The town comes from the file, the station and the width that were
+// asked for, and all that's printed is the report on that town's plan.
+claim before street_file.parse(bytes, station, truck_width) {
+  any cli.read<Options>(_, _, _, _, _) returned options {
+    station == options.station
+      and file_rules.is_width(options.truck_width, truck_width)
+      and any io.read(path, _) returned contents {
+        path == options.streets.path() and contents == bytes
+      }
+  }
+}
+
+claim before plans.make(town) {
+  any street_file.parse(_, _, _) returned parsed { parsed == town }
+}
+
+claim before Console.print(text) {
+  any plans.make(town) returned some(plan) { text == report.of(town, plan).trim_suffix("\n") }
+}
+
+// These two print help.
+claim never uses Console.print except [Console.print, cli.read, cli.report]
+
 fn read_town(file: cli.File, station: Str, truck_width: Width) -> Town {
   bytes = io.read(file.path()) catch e { fail Failure.bad_input(e.unquoted()) }
   street_file.parse(bytes, station, truck_width) catch problem {
@@ -28,6 +52,8 @@ fn read_town(file: cli.File, station: Str, truck_width: Width) -> Town {
 }
 
 fn run(options: Options) {
+  claim succeeds == Console.print called
+
   truck_width = street_file.parse_width(options.truck_width)
     else fail Failure.bad_input("--truck-width must be meters, such as 2.45")
   town = read_town(options.streets, options.station, truck_width)
@@ -36,6 +62,8 @@ fn run(options: Options) {
 }
 
 fn main() -> u8 {
+  claim Console.print.calls.size <= 1
+
   options = cli.read<Options>("hydrants") catch e { return cli.report(e) }
   run(options) catch failure {
     return match failure {

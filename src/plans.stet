@@ -115,6 +115,7 @@ spec fn is_checked_proposal(town: Town, statuses: [Status], legs: [Leg], checked
   tours.is_valid(town, statuses, legs)
     and tours.legs_of(tour.steps) == legs
     and tour.meters == rules.length(town, legs)
+    and tours.are_first_passes_marked(tour.steps)
 }
 
 spec fn is_no_worse(town: Town, plan: Plan, legs: [Leg]) -> Bool {

@@ -23,6 +23,14 @@ pub spec fn inspection_count(steps: [Step], street: Int) -> Int {
   steps.count(step => step.leg.street == street and step.purpose is :inspect)
 }
 
+// Whether just the later passes along a street are repeats, so that only the first can inspect it.
+pub spec fn are_first_passes_marked(steps: [Step]) -> Bool {
+  every i, step in steps {
+    (step.purpose is :repeat)
+      == any earlier in 0..i { steps[earlier].leg.street == step.leg.street }
+  }
+}
+
 // Returns none if the legs break a rule.
 pub fn Tour.of(town: Town, statuses: [Status], legs: [Leg]) -> Tour? {
   require statuses.size == town.streets.size
@@ -38,6 +46,8 @@ pub fn Tour.of(town: Town, statuses: [Status], legs: [Leg]) -> Tour? {
     }
   }
 
+  claim if result is some(tour) { are_first_passes_marked(tour.steps) }
+
   if not is_round_trip(town, legs) { return none }
 
   var steps = List<Step>(), is_driven = List.filled(statuses.size, false)
@@ -50,6 +60,8 @@ pub fn Tour.of(town: Town, statuses: [Status], legs: [Leg]) -> Tour? {
       inspection_count(steps, street)
         == if is_driven[street] and statuses[street] is :due { 1 } else { 0 }
     }
+
+    invariant are_first_passes_marked(steps)
 
     steps.push(Step { leg, purpose: purpose_of(is_driven[leg.street], statuses[leg.street]) })
     is_driven[leg.street] = true
