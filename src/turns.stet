@@ -1,4 +1,5 @@
 // Turns a tour's steps into directions for the driver.
+import unicode
 import ./tours { Step }
 import ./towns { Heading, Leg, Town }
 
@@ -42,20 +43,28 @@ pub fn between(town: Town, arrival: Leg, departure: Leg) -> Turn {
 // One line of the turn list: how to enter a street, and how far to follow it.
 pub data Direction { action: Text, street: Text, junction: Text, meters: Int, is_inspection: Bool }
 
+// Going straight on along one street is one line, as far as that leaves the driver in no doubt. So
+// a line doesn't hide a fork, or come to its last junction early.
 pub fn directions(town: Town, steps: [Step]) -> List<Direction> {
-  var lines = List<Direction>()
+  forks = fork_legs(town)
+  var lines = List<Direction>(), passed = Set<Size>()
   for index, step in steps {
     street = town.streets[step.leg.street]
-    turn = steps.get(index - 1).map(previous => between(town, previous.leg, step.leg))
+    end = town.end_of(step.leg)
+    arrival = steps.get(index - 1)?.leg
+    turn = arrival.map(leg => between(town, leg, step.leg)) else :unknown
     line = Direction {
-      action: turn?.words else first_action(town, step.leg),
+      action: if turn is :unknown { compass_action(town, step.leg) } else { turn.words },
       street: street.name,
-      junction: town.junctions[town.end_of(step.leg)],
+      junction: town.junctions[end],
       meters: street.meters,
       is_inspection: step.purpose is :inspect,
     }
 
-    if turn == :straight
+    is_at_fork = forks.has(step.leg) or (arrival is some(leg) and forks.has(leg))
+    if turn is :straight
+        and not is_at_fork
+        and not passed.has(end)
         and edit lines.last() is some(last)
         and last.street == line.street
         and last.is_inspection == line.is_inspection {
@@ -63,13 +72,35 @@ pub fn directions(town: Town, steps: [Step]) -> List<Direction> {
       last.meters += line.meters
     } else {
       lines.push(line)
+      passed.clear()
     }
+
+    passed.add(end)
   }
 
   lines
 }
 
-fn first_action(town: Town, leg: Leg) -> Text {
+// The legs that leave a junction beside another with the same name and heading. A narrow street
+// counts, since the driver may not see that it is, but the wrong way along a one-way street
+// doesn't.
+fn fork_legs(town: Town) -> Set<Leg> {
+  var first_seen = Map<(Size, Text, Heading), Leg>(), forks = Set<Leg>()
+  for index, street in town.streets {
+    for leg in [Leg { street: index }, Leg { street: index, is_reversed: true }] {
+      if leg.is_reversed and street.is_one_way { continue }
+      heading = heading_of(town, leg) else continue
+      first =
+        first_seen.get_or_insert((town.start_of(leg), unicode.name_key(street.name), heading), leg)
+      if first != leg { forks.extend([first, leg]) }
+    }
+  }
+
+  forks
+}
+
+// How to enter a street when there's no earlier heading to turn from.
+fn compass_action(town: Town, leg: Leg) -> Text {
   heading = heading_of(town, leg) else return Turn.unknown.words
   "Head {heading.name} on"
 }

@@ -60,3 +60,39 @@ test "without headings, every junction is named" {
     "Turn around onto A to J1, 100, false",
   ]
 }
+
+fn inspecting(legs: [Leg]) -> List<Step> { legs.map(leg => Step { leg, purpose: :inspect }) }
+
+test "a line ends before it would come to the same junction twice" {
+  town = town_of([named("A", 0, 1, :east), named("A", 1, 1, :east)])
+  expect lines_of(town, inspecting([forward(0), forward(1)]))
+    == ["Head east on A to J1, 100, true", "Continue on A to J1, 100, true"]
+}
+
+test "where a street forks, the branch gets a line of its own" {
+  ends = [(0, 1), (1, 2), (2, 4), (1, 3), (3, 4)]
+  town = town_of(ends.map(((from, to)) => named("A", from, to, :east)))
+  expect lines_of(town, inspecting([forward(0), forward(3), forward(4)])) == [
+    "Head east on A to J1, 100, true",
+    "Continue on A to J3, 100, true",
+    "Continue on A to J4, 100, true",
+  ]
+}
+
+test "the oncoming side of a divided avenue isn't a fork" {
+  sides = [(0, 1, Heading.east), (1, 2, :east), (2, 1, :west), (1, 0, :west)]
+  town = town_of(sides.map(((from, to, heading)) => Street {
+    ..named("A", from, to, heading),
+    is_one_way: true,
+  }))
+
+  expect lines_of(town, inspecting([forward(0), forward(1), forward(2), forward(3)]))
+    == ["Head east on A to J2, 200, true", "Turn around onto A to J0, 200, true"]
+}
+
+test "after a street with no heading, the next one's is given" {
+  town =
+    town_of([named("A", 0, 1, none), named("B", 1, 2, :northeast), named("B", 1, 2, :southeast)])
+  expect lines_of(town, inspecting([forward(0), forward(2)]))
+    == ["Take A to J1, 100, true", "Head southeast on B to J2, 100, true"]
+}
