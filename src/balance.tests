@@ -1,3 +1,4 @@
+import ./districts { Scale }
 import ./model { Junction, Sketch, backward, forward, narrow, one_way, town_of, two_way }
 
 test "a street is driven again as often as it's needed" {
@@ -20,11 +21,7 @@ fn cheapest_pairing(distances: [List<Int>], ends: [Size], starts: [Size]) -> Int
     else panic("there's a start for each end")
 }
 
-test "connections are legal, balance the duties, and are the cheapest that do" (
-  sketches: List<Sketch>,
-  station: Junction,
-) {
-  town = model.sketched(sketches, station)
+fn expect_cheapest_connections(town: Town) {
   duties = model.due_streets(town).map(street => forward(street))
   added = connections(town, duties)
   expect added.all(leg => model.end_of_drive(town, town.start_of(leg), [leg]) is not none)
@@ -35,6 +32,20 @@ test "connections are legal, balance the duties, and are the cheapest that do" (
   starts = few.map(leg => town.streets[leg.street].from)
   expect model.meters_of(town, connections(town, few))
     == cheapest_pairing(model.distances(town), ends, starts)
+}
+
+test "connections are legal, balance the duties, and are the cheapest that do" (
+  sketches: List<Sketch>,
+  station: Junction,
+) {
+  expect_cheapest_connections(model.sketched(sketches, station))
+}
+
+test "connections are the cheapest in a district, however long its streets" (
+  scale: Scale,
+  seed: u64,
+) {
+  expect_cheapest_connections(districts.draw(5, 5, scale, 15, seed))
 }
 
 test "two-way streets are turned to make a loop" {

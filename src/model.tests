@@ -83,6 +83,20 @@ pub fn distances(town: Town) -> List<List<Int>> {
   meters
 }
 
+// The same from one junction, by Bellman and Ford, for a town that's too large for `distances`.
+pub fn distances_from(town: Town, start: Size) -> List<Int> {
+  var meters = List.filled(town.junctions.size, no_way)
+  meters[start] = 0
+  loop {
+    before = copy meters
+    for street in town.streets {
+      for (a, b) in ways(town, street) { meters[b] = min(meters[b], meters[a] + street.meters) }
+    }
+
+    if meters == before { return meters }
+  }
+}
+
 // Where the truck is after these legs, or none if it can't legally drive them from `start`.
 pub fn end_of_drive(town: Town, start: Size, legs: [Leg]) -> Size? {
   var at = start
