@@ -1,7 +1,7 @@
 #!/usr/bin/env python3
-"""Runs the built program on a grid city, and follows the printed turn list as a driver would.
+"""Runs the built program on grid cities, and follows each printed turn list as a driver would.
 
-An argument sets how many junctions there are on each side.
+An argument sets how many junctions there are on each side of the large city.
 """
 import os
 import random
@@ -15,24 +15,25 @@ STATION = (0, 0)
 HEADINGS = {"north": (0, 1), "east": (1, 0), "south": (0, -1), "west": (-1, 0)}
 
 Street = namedtuple("Street", "name start end meters is_one_way is_narrow is_listed")
+Outcome = namedtuple("Outcome", "report winner old_connecting new_connecting")
 
 
 def label(junction):
     return "%d-%d" % junction
 
 
-def make_city():
+def make_city(side, listed_share, seed):
     """Half of the avenues are one-way, in alternating directions. The edge is open both ways."""
-    rng = random.Random(1)
+    rng = random.Random(seed)
     for name, point in (("Calle", lambda a, b: (a, b)), ("Avenida", lambda a, b: (b, a))):
-        for line in range(SIDE):
-            is_inner = 0 < line < SIDE - 1
+        for line in range(side):
+            is_inner = 0 < line < side - 1
             is_one_way = is_inner and rng.random() < 0.5
-            for block in range(SIDE - 1):
+            for block in range(side - 1):
                 ends = [point(line, block), point(line, block + 1)]
                 yield Street(f"{name} {line}", *(ends[::-1] if line % 2 else ends),
                              rng.randint(80, 160), is_one_way, is_inner and rng.random() < 0.15,
-                             rng.random() < 0.4)
+                             rng.random() < listed_share)
 
 
 def run_program(streets):
@@ -81,26 +82,42 @@ def follow(turn_list, legal):
     return passes
 
 
-streets = list(make_city())
-legal = {(s.start, s.end): s for s in streets if not s.is_narrow}
-legal |= {(s.end, s.start): s for s in legal.values() if not s.is_one_way}
-in_reach = reached(legal) & reached((end, start) for start, end in legal)
-listed = {s for s in streets if s.is_listed}
-due = {s for s in listed if not s.is_narrow and {s.start, s.end} <= in_reach}
+def check(streets):
+    legal = {(s.start, s.end): s for s in streets if not s.is_narrow}
+    legal |= {(s.end, s.start): s for s in legal.values() if not s.is_one_way}
+    in_reach = reached(legal) & reached((end, start) for start, end in legal)
+    listed = {s for s in streets if s.is_listed}
+    due = {s for s in listed if not s.is_narrow and {s.start, s.end} <= in_reach}
 
-turn_list, coverage, comparison = run_program(streets).split("\n\n")
-passes = follow(turn_list, legal)
-assert sorted(street for street, is_inspected in passes if is_inspected) == sorted(due)
+    report = run_program(streets)
+    turn_list, coverage, comparison = report.split("\n\n")
+    passes = follow(turn_list, legal)
+    assert sorted(street for street, is_inspected in passes if is_inspected) == sorted(due)
 
-named = [line.split("  ")[0] for line in coverage.splitlines()[1:]]
-assert sorted(named) == sorted(
-    f"{s.name}, from {label(s.start)} to {label(s.end)}" for s in listed - due)
+    named = [line.split("  ")[0] for line in coverage.splitlines()[1:]]
+    assert sorted(named) == sorted(
+        f"{s.name}, from {label(s.start)} to {label(s.end)}" for s in listed - due)
 
-old, new = ([int(number.replace(",", "")) for number in re.findall(r"[\d,]+", line)]
-            for line in comparison.splitlines()[1:3])
-total = sum(street.meters for street, _ in passes)
-inspecting = sum(street.meters for street in due)
-distinct = sum(street.meters for street in {street for street, _ in passes})
-assert new == [total, inspecting, total - inspecting, total - distinct]
-assert new[2] < 0.75 * old[2], "the balanced tour should save a quarter of the connecting distance"
-print(comparison, end="")
+    old, new = ([int(number.replace(",", "")) for number in re.findall(r"[\d,]+", line)]
+                for line in comparison.splitlines()[1:3])
+    winner, row = ("nearest-first", old) if old[0] < new[0] else ("balanced", new)
+    assert f"follows the {winner} tour" in comparison
+    total = sum(street.meters for street, _ in passes)
+    inspecting = sum(street.meters for street in due)
+    distinct = sum(street.meters for street in {street for street, _ in passes})
+    assert row == [total, inspecting, total - inspecting, total - distinct]
+    return Outcome(report, winner, old[2], new[2])
+
+
+winners = set()
+for seed in range(40):
+    streets = list(make_city(10, 0.1, seed))
+    town = check(streets)
+    assert run_program(streets) == town.report, "the same file should give the same tour"
+    winners.add(town.winner)
+assert winners == {"nearest-first", "balanced"}, "each planner should win in some small town"
+
+city = check(list(make_city(SIDE, 0.4, 1)))
+assert city.winner == "balanced"
+assert city.new_connecting < 0.75 * city.old_connecting, "it should save a quarter of that distance"
+print(city.report.split("\n\n")[-1], end="")
