@@ -1,5 +1,6 @@
 // These tests run the real main, and the real C module, on a simulated machine.
 import server/scenarios { CommandResult, run_command }
+import ./old_module { Pathfinder }
 
 const header = "street,from,to,meters,one_way,max_width,inspect,heading\n"
 const usual_arguments = "town.csv --station Cuartel --truck-width 2.5"
@@ -107,5 +108,17 @@ test "bad input is refused, with no turn list" with scenarios {
     expect run_command("town.csv --station Cuartel --truck-width 0")
       == refused("--truck-width must be meters, such as 2.45")
     expect run_command("town.csv --station Cuartel").exit_code == 2
+  })
+}
+
+test "if neither tour passes the checks, there's no turn list" with scenarios {
+  with_streets("Prat,Cuartel,Plaza,100,no,,yes,", () => {
+    // The old tour stays at home, and the balanced one is given no way back there.
+    Pathfinder.nearest_first_tour.answer_next([])
+    for _ in 0..2 { Pathfinder.drive.answer_next(some([])) }
+    expect run_command(usual_arguments) == CommandResult {
+      exit_code: 1,
+      stderr: "hydrants: no tour passed the checks, which is a bug\n",
+    }
   })
 }
