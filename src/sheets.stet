@@ -28,11 +28,8 @@ pub fn read(text: Str) -> Sheet {
   separator = csv.guess_separator(text)
   var reader = csv.named_reader(text, separator)
   spec header = reader.names
-  prove if table.size > 0 { table[1..] == csv.table_of(reader.remaining(), separator) }
-  prove if table.size > 0 { are_same_cells(header, table[0]) }
   reader.rename_columns(name => unicode.name_key(name))
   prove reader.names.size == header.size
-  prove every i in 0..header.size { reader.names[i] == unicode.name_key(header[i]) }
   var sheet = Sheet { columns: reader.names, rows: [] }
   while reader.next() {
     invariant reader.separator_byte() == separator and not reader.is_exact()

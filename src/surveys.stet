@@ -108,7 +108,7 @@ proof fn stays_in_reach(town: Town, reach: Reach, trip: [Leg]) {
     prove every count in 0..=trip.size {
       is_marked(reach.from_station, rules.position(town, trip, count))
     } by {
-      was_reached(town, reach, trip, count)
+      was_reached(town, reach, trip, count)  // by induction, as leads_back is below
     }
 
     // Working backward from its end, each one leads to the station.

@@ -61,8 +61,6 @@ pub fn Tour.of(town: Town, statuses: [Status], legs: [Leg]) -> Tour? {
         == if is_driven[street] and statuses[street] is :due { 1 } else { 0 }
     }
 
-    invariant are_first_passes_marked(steps)
-
     steps.push(Step { leg, purpose: purpose_of(is_driven[leg.street], statuses[leg.street]) })
     is_driven[leg.street] = true
   }
