@@ -9,6 +9,9 @@
 - **Can the truck turn around at any junction?** The spec has no turn restrictions, so it's taken
   that it can.
 - **Is one pass enough for a two-way street?** It's taken to be, in either direction.
+- **Should two rows with the same name, ends, length and heading be refused?** They're taken as two
+  streets, but the turn list can't say which it means. That matters if only one is listed, or wide
+  enough, so give such rows different names.
 
 ## Rules that must always hold
 1. Every listed street that the truck can reach, and come back from, is inspected exactly once.
@@ -16,20 +19,28 @@
 3. The drive starts and ends at the station, and each street begins where the last one ended.
 4. The truck is never sent the wrong way along a one-way street, or into one that's too narrow.
 5. Of the old tour and the balanced one, we get the shorter that keeps these rules.
+6. Each row's direction, width limit and listing are planned for as they were written.
+7. A driver who follows the turn list drives the chosen tour, and never has to guess between streets
+   that the file tells apart by name, ends, length or heading.
 
 ## Other rules
 - A listed street is inspected the first time that the truck drives it.
 - If the two tours are equally long, the balanced one is chosen.
 - The same file and options always give the same tour.
 - A truck that's exactly as wide as a street's limit may use it.
-- A width has at most two decimal places, after a point or a comma.
+- A width has at most two decimal places, after a point or a comma. Further zeros are ignored.
 - A length is from 1 to 4,294,967,295 meters.
 - Junction names that differ only in case, or in spaces at either end, are the same junction. Accents
   count. The first spelling in the file is the one that's printed.
 - Two rows with the same ends are two streets.
 - Sí and si mean yes, and the headings O, SO and NO mean W, SW and NW.
-- A blank one_way or inspect is refused. Empty rows and unknown columns are ignored.
+- A blank one_way or inspect is refused. Empty rows and unknown columns are ignored, but two
+  columns with the same name are refused.
 - The station has to be a junction in the file.
 - If no listed street can be reached, the truck stays at the station.
 - The turn list puts several streets on one line only if they have the same name and heading, and
   the truck inspects all of them or none.
+- A line also ends before it would come to a junction for the second time. Where two streets with
+  the same name and heading leave a junction, the one that's taken gets a line of its own.
+- After a street with no heading, the next line gives a compass heading. It says "Take" if its own
+  street has none.

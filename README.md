@@ -57,19 +57,50 @@ truck may need them.
 | heading | N, NE, E, SE, S, SW, W or NW, going from `from` to `to`. It may be blank or left out, and then the turn list can't say left or right |
 
 ## What's proved
-Nothing is proved about the C module or the balanced planner. Instead, each tour is checked on every
-run, and the check is proved to accept exactly the valid ones. So for the streets as they were read,
-and whatever the planners propose, the chosen tour:
+These hold for every run that prints a report. They don't say that a run gets that far.
+
+**The town is the one in the file** (src/file_rules.stet).
+- Each row that isn't empty becomes one street, with the name, ends, length, direction, width limit
+  and listing that are written in it. Only a blank max_width lets any truck through.
+- Streets meet exactly where their ends have the same name, apart from case and outer spaces.
+- The station and the truck's width are those on the command line.
+
+This proof takes the separator as it was guessed, and leaves it to Stet's libraries what a cell, a
+number and the same name are. It leaves out the headings.
+
+**The chosen tour keeps the rules** (src/rules.stet). Nothing is proved about the C module or the
+balanced planner. Instead, each tour is checked on every run, and the check is proved to accept
+exactly the valid ones. So whatever the planners propose, the chosen tour:
 - starts and ends at the station, with no gaps
 - never goes the wrong way along a one-way street, or into one that's too narrow
-- inspects a listed street exactly once if any legal round trip goes along it, and marks each other
-  listed street as out of reach. The search for reachable junctions is itself checked on every run
-- is one of the two proposed, and no longer than the other if that's valid too.
+- inspects a listed street exactly once, on its first pass, if any legal round trip goes along it,
+  and marks each other listed street as out of reach. The search for reachable junctions is itself
+  checked on every run.
+
+**The shorter valid tour is chosen** (src/plans.stet). Each planner is asked once, about that town.
+The two tours that are compared are exactly what they proposed, each under its own planner and with
+its true length. The shorter valid one is chosen, and the balanced one wins a tie. The plan is
+refused only if both fail the check.
+
+**The command prints that plan's report,** once, and nothing else on standard output but its help.
+The proofs stop there, so what the report says is only tested.
 
 ## What's only tested
-- That both planners do come up with a valid tour, that the pathfinder's drives are the shortest, and
-  that the connections balance each junction as cheaply as their directions allow. These are compared
-  with plain models, on generated towns. If the C module crashes, or misses a drive that the balanced
+Most of these are compared with plain models, on generated towns. Those range from six junctions to
+grids with diagonals, loops, doubled streets, blank headings and lengths at the limit.
+- That a good file is accepted, in any order of columns and with either separator, that its headings
+  are read, and what's said about a bad one.
+- That both planners do come up with a valid tour, and that the connections balance each junction as
+  cheaply as their directions allow. If the C module crashes, or misses a drive that the balanced
   planner needs, the command stops with no turn list.
-- Reading the file, and all that's printed: the turn list, the streets that are out of reach with
-  their reasons, and the comparison. test/city.py follows a printed turn list as a driver would.
+- That the pathfinder's drives are the shortest, on grids of up to 1,600 junctions and a ring of
+  132,000 streets, and that the old tour heads for the nearest unchecked street.
+- That the C module and its glue stay within their memory and free it. test/memory.sh runs them
+  under the address and undefined-behavior sanitizers. The rest of the program's memory use, and its
+  speed, are only measured by hand.
+- The turn list. A model driver reads it, and has to make exactly the tour's passes without
+  guessing, whichever tour wins. Two rows with the same name, ends, length and heading look the same
+  to that driver (see NOTES.md). test/city.py follows the built program too, through up to 7,000
+  streets.
+- The names and reasons of the streets that are out of reach, and the comparison's figures.
+- That the same file gives the same tour.
