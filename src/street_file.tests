@@ -33,6 +33,13 @@ test "a Chilean spreadsheet's export is read" {
     == [Street { name: "Prat", from: 0, to: 1, meters: 120, max_width: 2.8, is_listed: true }]
 }
 
+test "an empty row is ignored, however short it is, and even above the header" {
+  empty = each(" ", ",,", ",,,,,,")
+  row = "Prat,A,B,1,no,,no\n"
+  expect refusal("{header}{row}{empty}\n") is none
+  expect refusal("{empty}\n{header}{row}") is none
+}
+
 fn with_headings(cells: [Str]) -> Text {
   "heading,{header}" + cells.map(cell => "{cell},Prat,A,B,1,no,,no\n").join("")
 }
