@@ -156,6 +156,32 @@ fn file_of(drafts: [Draft], separator: csv.Separator, seed: u64) -> Text {
   writer.take_text()
 }
 
+table Blank | written: Str {
+  nothing   | ""
+  space     | " "
+  tab       | "\t"
+  no_break  | "\u{a0}"
+}
+
+data EmptyRow { position: u8, cells: List<Blank> }
+
+test "empty rows make no difference, wherever they are and whatever their length" (
+  first: Draft,
+  others: List<Draft>,
+  empty_rows: List<EmptyRow>,
+  has_semicolons: Bool,
+  seed: u64,
+) {
+  file = file_of([first] + others, if has_semicolons { ';' } else { ',' }, seed)
+  var lines = file.lines().map(line => Text(line))
+  for row in empty_rows {
+    line = row.cells.map(cell => cell.written).join(if has_semicolons { ";" } else { "," })
+    lines.insert(Int(row.position) % (lines.size + 1), line)
+  }
+
+  expect parse(lines.join("\n"), first.to.written, 2.5) == parse(file, first.to.written, 2.5)
+}
+
 test "every row reaches the town as it was written" (
   drafts: List<Draft>,
   has_semicolons: Bool,
