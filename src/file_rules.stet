@@ -3,17 +3,13 @@ import unicode
 import ./sheets { Row, Sheet }
 import ./towns { Heading, Meters, Street, Town, Width }
 
-// Whether a town has a street for each row that isn't empty, in order and just as it was written.
+// Whether a town has a street for each of a sheet's rows, in order and just as it was written.
 pub spec fn describes(sheet: Sheet, junctions: [Text], streets: [Street]) -> Bool {
-  rows = filled(sheet.rows)
+  rows = sheet.rows
   streets.size == rows.size and every i in 0..rows.size {
     is_street(sheet.columns, rows[i], streets[i])
       and has_ends(sheet.columns, rows[i], junctions, streets[i])
   }
-}
-
-pub spec fn filled(rows: [Row]) -> [Row] {
-  rows.filter(row => row.cells.any(cell => not cell.is_blank()))
 }
 
 // Whether a junction has this name, in any case.

@@ -6,43 +6,69 @@ import unicode
 pub data Sheet { columns: List<Text>, rows: List<Row> }
 pub data Row { line: Size, cells: List<Text> }
 
-// Fails unless every row has a cell for each column, and no two columns have the same name.
+// Leaves out the empty rows, and takes the first of the others as the header. Fails unless every
+// row has a cell for each column, and no two columns have the same name.
 pub fn read(text: Str) -> Sheet {
-  spec table = csv.table_of(csv.without_bom(text, true), csv.guess_separator(text))
-  claim if succeeds and table.size == 0 { result.columns.is_empty() }
+  claim if succeeds { is_sheet_of(filled(split(text)), result) }
+
+  var rows = split(text)
+  rows.retain(row => not row.cells.all(cell => cell.is_blank()))
+  if rows.is_empty() { return Sheet { columns: [], rows } }
+
+  columns = column_names(rows.remove(0))
+  if rows.first_where(row => row.cells.size != columns.size) is some(ragged) {
+    fail csv.ParseError { line: ragged.line, kind: :wrong_cell_count }
+  }
+
+  Sheet { columns, rows }
+}
+
+fn column_names(header: Row) -> List<Text> {
+  names = header.cells.map(cell => unicode.name_key(cell))
+  given = names.filter(name => not name.is_empty())
+  if Set.of(given).size < given.size {
+    fail csv.ParseError { line: header.line, kind: :duplicate_column }
+  }
+
+  names
+}
+
+fn split(text: Str) -> List<Row> {
+  spec table = csv.table_of(csv.without_bom(text, true), separator_of(text))
 
   // No row or cell is dropped, added or moved.
-  claim if succeeds and table.size > 0 {
-    result.rows.size == table.size - 1
-      and every i, row in result.rows { are_same_cells(row.cells, table[i + 1]) }
+  claim if succeeds {
+    result.size == table.size and every i, row in result { are_same_cells(row.cells, table[i]) }
   }
 
-  claim if succeeds and table.size > 0 {
-    result.columns.size == table[0].size and every i, column in result.columns {
-      every name: Text {
-        if name.bytes == table[0][i] { column == unicode.name_key(name) }
-      }
-    }
-  }
-
-  separator = csv.guess_separator(text)
-  var reader = csv.named_reader(text, separator)
-  spec header = reader.names
-  reader.rename_columns(name => unicode.name_key(name))
-  prove reader.names.size == header.size
-  var sheet = Sheet { columns: reader.names, rows: [] }
+  separator = separator_of(text)
+  var reader = csv.reader(text, separator), rows = List<Row>()
   while reader.next() {
     invariant reader.separator_byte() == separator and not reader.is_exact()
-    invariant if table.size > 0 {
-      sheet.rows.size < table.size
-        and table[sheet.rows.size + 1..] == csv.table_of(reader.remaining(), separator)
-        and every i, row in sheet.rows { are_same_cells(row.cells, table[i + 1]) }
-    }
+    invariant rows.size <= table.size
+      and table[rows.size..] == csv.table_of(reader.remaining(), separator)
+      and every i, row in rows { are_same_cells(row.cells, table[i]) }
 
-    sheet.rows.push(Row { line: reader.line, cells: reader.row })
+    rows.push(Row { line: reader.line, cells: reader.row })
   }
 
-  sheet
+  rows
+}
+
+// Empty rows would mislead the guess. The header has letters in it, and so does each street.
+fn separator_of(text: Str) -> csv.Separator {
+  csv.guess_separator(
+    text.lines().filter(line => line.bytes.any(byte => byte.is_letter())).join("\n")
+  )
+}
+
+spec fn filled(rows: [Row]) -> [Row] {
+  rows.filter(row => row.cells.any(cell => not cell.is_blank()))
+}
+
+spec fn is_sheet_of(rows: [Row], sheet: Sheet) -> Bool {
+  if rows.is_empty() { return sheet.columns.is_empty() and sheet.rows.is_empty() }
+  sheet.columns == rows[0].cells.map(cell => unicode.name_key(cell)) and sheet.rows == rows[1..]
 }
 
 spec fn are_same_cells(cells: [Text], written: [List<u8>]) -> Bool {

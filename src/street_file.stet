@@ -79,8 +79,7 @@ fn Junctions.index_of(edit self, name: Str) -> Size {
 fn read_streets(sheet: Sheet, edit junctions: Junctions) -> List<Street> {
   claim if succeeds { file_rules.describes(sheet, junctions.names, result) }
 
-  rows = sheet.rows.filter(row => not row.cells.all(cell => cell.is_blank()))
-  prove rows == file_rules.filled(sheet.rows)
+  rows = sheet.rows
   var streets = List<Street>()
   for done, row in rows {
     invariant streets.size == done
