@@ -77,6 +77,18 @@ test "a column that's there twice is refused, since the two could disagree" {
   expect parse(file, "A", 2.5) fails :bad_csv(csv.ParseError { kind: :duplicate_column, .. })
 }
 
+test "ditto marks that would hide a street are refused" {
+  in_names = "{header}Prat,A,B,1,no,,yes\n\",B,C,1,no,,yes\n\",C,A,1,no,,yes\n"
+  in_notes = header.replace("\n", ",notes\n")
+    + "Prat,A,B,1,no,,yes,ripio\nPrat,B,C,1,no,,yes,\"\nPrat,C,A,1,no,,yes,\"\n"
+  expect refusal(each(in_names, in_notes))
+    == "line 3: a quote mark here joins the next row to this one"
+}
+
+test "a note may have several lines" {
+  expect refusal("notes,{header}\"ripio, cuesta\nperro bravo\",Prat,A,B,1,no,,yes\n") is none
+}
+
 test "a damaged file is read or refused, and never causes a panic" (position: u16, new_byte: u8?) {
   var file = copy "{header}\"Prat\",A,B,120,yes,,no\nColón,B,C,80,no,2.45,yes\n".bytes
   index = Int(position) % file.size
