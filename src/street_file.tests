@@ -194,6 +194,33 @@ test "empty rows make no difference, wherever they are and whatever their length
   expect parse(lines.join("\n"), first.to.written, 2.5) == parse(file, first.to.written, 2.5)
 }
 
+type QuotePlace = before | behind | instead
+data StrayQuote { line: u8, place: QuotePlace }
+
+// Two marks in one column can leave a file as legal CSV, with rows of the right length.
+data QuotePair { column: u8, quotes: [StrayQuote; 2] }
+
+test "wherever quote marks stray, a file is refused or has a street for each line" (
+  pairs: List<QuotePair>,
+) {
+  lines = ["notes,{header.trim()},crew"] + List.filled(4, Text("ripio,Prat,A,B,1,no,,yes,Ana"))
+  var cells = lines.map(line => line.split(',').map(cell => Text(cell)))
+  for pair in pairs {
+    for quote in pair.quotes {
+      edit row = cells[Int(quote.line) % lines.size]
+      edit cell = row[Int(pair.column) % row.size]
+      cell = match quote.place {
+        :before => "\"{cell}"
+        :behind => "{cell}\""
+        :instead => "\""
+      }
+    }
+
+    town = parse(cells.map(row => row.join(",")).join("\n"), "A", 2.5) catch _ { continue }
+    expect town.streets.size == lines.size - 1
+  }
+}
+
 test "every row reaches the town as it was written" (
   drafts: List<Draft>,
   has_semicolons: Bool,
