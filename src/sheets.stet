@@ -6,6 +6,9 @@ import unicode
 pub data Sheet { columns: List<Text>, rows: List<Row> }
 pub data Row { line: Size, cells: List<Text> }
 
+// The row that starts on this line has taken in the next one.
+pub data RunOnRow { line: Size }
+
 // Leaves out the empty rows, and takes the first of the others as the header. Fails unless every
 // row has a cell for each column, and no two columns have the same name.
 pub fn read(text: Str) -> Sheet {
@@ -49,10 +52,18 @@ fn split(text: Str) -> List<Row> {
       and table[rows.size..] == csv.table_of(reader.remaining(), separator)
       and every i, row in rows { are_same_cells(row.cells, table[i]) }
 
+    if runs_on(reader.row, separator) { fail RunOnRow { line: reader.line } }
     rows.push(Row { line: reader.line, cells: reader.row })
   }
 
   rows
+}
+
+// Two stray quotes, such as ditto marks, make one cell of everything between them, and that's legal
+// CSV. Unlike a note with several lines, it leaves a whole row's separators inside the cells.
+fn runs_on(cells: [Text], separator: csv.Separator) -> Bool {
+  enclosed = cells.sum(cell => cell.bytes.count(byte => byte == separator))
+  cells.any(cell => cell.has('\n')) and enclosed >= cells.size - 1
 }
 
 // Empty rows would mislead the guess. The header has letters in it, and so does each street.

@@ -8,6 +8,7 @@ import ./towns { Heading, Length, Meters, Street, Town, Width }
 pub type Problem =
   | not_utf8
   | bad_csv(csv.ParseError)
+  | run_on_row(line: Size)
   | missing_column(Text)
   | bad_cell(BadCell)
   | unknown_station(Text)
@@ -18,6 +19,7 @@ pub fn Problem.message(self) -> Text {
   match self {
     :not_utf8 => "the file isn't UTF-8 text"
     :bad_csv(error) => "{error}"
+    :run_on_row(line) => "line {line}: a quote mark here joins the next row to this one"
     :missing_column(column) => "there's no column named {column}"
     :bad_cell(cell) => "line {cell.line}: {cell.column} must be {cell.expected}"
     :unknown_station(name) => "no street begins or ends at the station, {name}"
@@ -42,7 +44,13 @@ pub fn parse(bytes: [u8], station_name: Str, truck_width: Width) -> Town {
   }
 
   text = bytes.utf8() else fail Problem.not_utf8
-  sheet = sheets.read(text) catch csv.ParseError(error) { fail Problem.bad_csv(error) }
+  sheet = sheets.read(text) catch e {
+    match e {
+      csv.ParseError(error) => fail Problem.bad_csv(error)
+      sheets.RunOnRow(row) => fail Problem.run_on_row(row.line)
+    }
+  }
+
   for column in required_columns {
     if not sheet.columns.has(column) { fail Problem.missing_column(column) }
   }
