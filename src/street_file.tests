@@ -64,6 +64,11 @@ test "a bad cell is refused with its line and column" {
     == "line 2: max_width must be blank, or meters such as 2.45"
 }
 
+test "a name that can't be seen is refused, as a blank one is" {
+  expect refusal("{header}Prat,A,{each("\u{200b}", "\u{feff}")},1,no,,no")
+    == "line 2: to must be a name"
+}
+
 test "a bad file is refused" {
   expect refusal([0xf1]) == "the file isn't UTF-8 text"
   expect refusal("") == "there's no column named street"
