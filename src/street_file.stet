@@ -139,7 +139,7 @@ fn bad_cell(cells: Cells, column: Str, expected: Str) -> Problem {
 
 fn read_name(cells: Cells, column: Str) -> Text {
   name = read_cell(cells, column)
-  if name.is_empty() { fail bad_cell(cells, column, "a name") }
+  if name.is_blank() { fail bad_cell(cells, column, "a name") }
   name
 }
 
