@@ -111,6 +111,21 @@ test "bad input is refused, with no turn list" with scenarios {
   })
 }
 
+test "two rows that a turn list couldn't tell apart are refused" with scenarios {
+  other = each(
+    "Prat,Cuartel,Plaza,100,no,,yes,E",    // It would be inspected twice.
+    "PRAT,Plaza,Cuartel,100,no,,yes,W",    // So it would if it's entered from the other end.
+    "Prat,Cuartel,Plaza,100,no,2.4,no,E",  // The truck might not fit.
+    "Prat,Cuartel,Plaza,100,no,2.4,no,",
+    "Prat,Cuartel,Plaza,100,yes,,no,E",  // It might come back the wrong way.
+  )
+
+  with_streets("Prat,Cuartel,Plaza,100,no,,yes,E\n\n{other}", () => {
+    expect run_command(usual_arguments)
+      == refused("town.csv: lines 2 and 4 look like the same street, so remove or rename one")
+  })
+}
+
 test "if neither tour passes the checks, there's no turn list" with scenarios {
   with_streets("Prat,Cuartel,Plaza,100,no,,yes,", () => {
     // The old tour stays at home, and the balanced one is given no way back there.
