@@ -2,6 +2,7 @@
 import csv
 import unicode
 import ./file_rules
+import ./lookalikes
 import ./sheets { Row, Sheet }
 import ./towns { Heading, Length, Meters, Street, Town, Width }
 
@@ -42,6 +43,8 @@ pub fn parse(bytes: [u8], station_name: Str, truck_width: Width) -> Town {
       and file_rules.is_named(result.junctions, result.station, station_name)
       and result.truck_width == truck_width
   }
+
+  claim if succeeds { lookalikes.are_absent(result.streets) }
 
   text = bytes.utf8() else fail Problem.not_utf8
   sheet = sheets.read(text) catch e {

@@ -7,6 +7,8 @@ pub type Length = u32 where it > 0  // in meters
 // The points of the compass, clockwise.
 pub type Heading = north | northeast | east | southeast | south | southwest | west | northwest
 
+pub fn Heading.opposite(self) -> Heading { Heading.all[(Int(self) + 4) % 8] }
+
 // A stretch of street between two junctions, which are indexes into its Town's `junctions`.
 pub data Street {
   name: Text,

@@ -30,7 +30,7 @@ const clockwise: [Turn; 8] = [
 
 fn heading_of(town: Town, leg: Leg) -> Heading? {
   heading = try town.streets[leg.street].heading
-  if leg.is_reversed { Heading.all[(Int(heading) + 4) % 8] } else { heading }
+  if leg.is_reversed { heading.opposite() } else { heading }
 }
 
 pub fn between(town: Town, arrival: Leg, departure: Leg) -> Turn {

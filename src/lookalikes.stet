@@ -1,0 +1,29 @@
+// Streets that a turn list couldn't tell apart. Most are one street that was entered twice.
+import unicode
+import ./towns { Street }
+
+pub spec fn are_absent(streets: [Street]) -> Bool {
+  every later in 0..streets.size {
+    every earlier in 0..later { not are_alike(streets[earlier], streets[later]) }
+  }
+}
+
+// Whether one line of a turn list could mean either street. The two sides of a divided avenue
+// aren't alike, since they're never driven in the same direction.
+fn are_alike(a: Street, b: Street) -> Bool {
+  are_both_one_way = a.is_one_way and b.is_one_way
+  a.meters == b.meters
+    and (run_together(a, b) or (not are_both_one_way and run_together(a, reversed(b))))
+    and unicode.name_key(a.name) == unicode.name_key(b.name)
+}
+
+// A street with no heading might run in any direction.
+fn run_together(a: Street, b: Street) -> Bool {
+  a.from == b.from
+    and a.to == b.to
+    and (a.heading is none or b.heading is none or a.heading == b.heading)
+}
+
+fn reversed(street: Street) -> Street {
+  Street { ..street, from: street.to, to: street.from, heading: street.heading?.opposite() }
+}
