@@ -1,6 +1,44 @@
 // Streets that a turn list couldn't tell apart. Most are one street that was entered twice.
 import unicode
-import ./towns { Street }
+import ./towns { Length, Street }
+
+// Returns the indexes of two streets that are alike, if there are any.
+pub fn find(streets: [Street]) -> (Size, Size)? {
+  claim if result is some((earlier, later)) {
+    earlier < later < streets.size and are_alike(streets[earlier], streets[later])
+  } else {
+    are_absent(streets)
+  }
+
+  var seen = Map<Span, List<Size>>()
+  for later, street in streets {
+    invariant are_absent(streets[..later])
+    invariant every _, indexes in seen { indexes.all(index => index < later) }
+    invariant every i in 0..later {
+      seen.get(span_of(streets[i])) is some(indexes) and indexes.has(i)
+    }
+
+    edit others = seen.get_or_insert(span_of(street), [])
+    if others.first_where(other => are_alike(streets[other], street)) is some(earlier) {
+      return (earlier, later)
+    }
+
+    others.push(later)
+  }
+
+  none
+}
+
+// Streets that are alike have the same span, so no others need to be compared.
+type Span { low_end: Size, high_end: Size, meters: Length }
+
+fn span_of(street: Street) -> Span {
+  Span {
+    low_end: min(street.from, street.to),
+    high_end: max(street.from, street.to),
+    meters: street.meters,
+  }
+}
 
 pub spec fn are_absent(streets: [Street]) -> Bool {
   every later in 0..streets.size {

@@ -12,6 +12,7 @@ pub type Problem =
   | run_on_row(line: Size)
   | missing_column(Text)
   | bad_cell(BadCell)
+  | lookalike_rows(first_line: Size, second_line: Size)
   | unknown_station(Text)
 
 pub data BadCell { line: Size, column: Text, expected: Text }
@@ -23,6 +24,8 @@ pub fn Problem.message(self) -> Text {
     :run_on_row(line) => "line {line}: a quote mark here joins the next row to this one"
     :missing_column(column) => "there's no column named {column}"
     :bad_cell(cell) => "line {cell.line}: {cell.column} must be {cell.expected}"
+    :lookalike_rows(first, second) =>
+      "lines {first} and {second} look like the same street, so remove or rename one"
     :unknown_station(name) => "no street begins or ends at the station, {name}"
   }
 }
@@ -60,6 +63,10 @@ pub fn parse(bytes: [u8], station_name: Str, truck_width: Width) -> Town {
 
   var junctions = Junctions {}
   streets = read_streets(sheet, edit junctions)
+  if lookalikes.find(streets) is some((earlier, later)) {
+    fail Problem.lookalike_rows(sheet.rows[earlier].line, sheet.rows[later].line)
+  }
+
   station = junctions.indexes.get(unicode.name_key(station_name))
     else fail Problem.unknown_station(station_name)
   Town { junctions: junctions.names, streets, station, truck_width }

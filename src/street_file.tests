@@ -21,7 +21,7 @@ test "each row is a street" {
 }
 
 test "a junction is the same whatever its case or the spaces around it" {
-  town = parse("{header}Prat,Ñuble,B,1,no,,no\nPrat, b ,ÑUBLE,1,no,,no\n", "ñuble", 2.5)
+  town = parse("{header}Prat,Ñuble,B,1,no,,no\nColón, b ,ÑUBLE,1,no,,no\n", "ñuble", 2.5)
   expect town.junctions == ["Ñuble", "B"] and town.station == 0
   expect town.streets[1].from == 1 and town.streets[1].to == 0
 }
@@ -41,7 +41,7 @@ test "an empty row is ignored, however short it is, and even above the header" {
 }
 
 fn with_headings(cells: [Str]) -> Text {
-  "heading,{header}" + cells.map(cell => "{cell},Prat,A,B,1,no,,no\n").join("")
+  "heading,{header}" + cells.map(cell => "{cell},Prat {cell},A,B,1,no,,no\n").join("")
 }
 
 test "a heading is a point of the compass, or blank" {
@@ -92,6 +92,18 @@ test "ditto marks that would hide a street are refused" {
 
 test "a note may have several lines" {
   expect refusal("notes,{header}\"ripio, cuesta\nperro bravo\",Prat,A,B,1,no,,yes\n") is none
+}
+
+test "two rows with the same ends are two streets, if a turn list can tell them apart" {
+  other = each(
+    "E,Colón,A,B,100,yes,,yes",
+    "E,Prat,A,B,300,yes,,yes",
+    "NE,Prat,A,B,100,yes,,yes",
+    "W,Prat,B,A,100,yes,,yes",  // These two are the far side of a divided avenue.
+    ",Prat,B,A,100,yes,,yes",
+  )
+
+  expect parse("heading,{header}E,Prat,A,B,100,yes,,yes\n{other}", "A", 2.5).streets.size == 2
 }
 
 test "a damaged file is read or refused, and never causes a panic" (position: u16, new_byte: u8?) {
@@ -173,6 +185,15 @@ fn file_of(drafts: [Draft], separator: csv.Separator, seed: u64) -> Text {
   writer.take_text()
 }
 
+// For a drawn file that's refused for its lookalikes.
+fn expect_repeated_street(drafts: [Draft]) {
+  streets = drafts.map(draft => {
+    (draft.name.meaning, [draft.from.meaning, draft.to.meaning].sorted(), draft.meters)
+  })
+
+  expect Set.of(streets).size < streets.size
+}
+
 table Blank | written: Str {
   nothing   | ""
   space     | " "
@@ -190,13 +211,17 @@ test "empty rows make no difference, wherever they are and whatever their length
   seed: u64,
 ) {
   file = file_of([first] + others, if has_semicolons { ';' } else { ',' }, seed)
+  town = parse(file, first.to.written, 2.5) catch :lookalike_rows(_, _) {
+    return expect_repeated_street([first] + others)
+  }
+
   var lines = file.lines().map(line => Text(line))
   for row in empty_rows {
     line = row.cells.map(cell => cell.written).join(if has_semicolons { ";" } else { "," })
     lines.insert(Int(row.position) % (lines.size + 1), line)
   }
 
-  expect parse(lines.join("\n"), first.to.written, 2.5) == parse(file, first.to.written, 2.5)
+  expect parse(lines.join("\n"), first.to.written, 2.5) == town
 }
 
 type QuotePlace = before | behind | instead
@@ -208,7 +233,10 @@ data QuotePair { column: u8, quotes: [StrayQuote; 2] }
 test "wherever quote marks stray, a file is refused or has a street for each line" (
   pairs: List<QuotePair>,
 ) {
-  lines = ["notes,{header.trim()},crew"] + List.filled(4, Text("ripio,Prat,A,B,1,no,,yes,Ana"))
+  lines =
+    ["notes,{header.trim()},crew"] + List.filled_by(4, at => "ripio,Prat,A,B{at},1,no,,yes,Ana")
+  expect refusal(lines.join("\n")) is none
+
   var cells = lines.map(line => line.split(',').map(cell => Text(cell)))
   for pair in pairs {
     for quote in pair.quotes {
@@ -233,7 +261,9 @@ test "every row reaches the town as it was written" (
 ) {
   station = drafts.last()?.to else return
   file = file_of(drafts, if has_semicolons { ';' } else { ',' }, seed)
-  town = parse(file, station.written, 2.5)
+  town = parse(file, station.written, 2.5) catch :lookalike_rows(_, _) {
+    return expect_repeated_street(drafts)
+  }
 
   var places = List<Place>()  // in the spelling that comes first
   for place in drafts.flat_map(draft => [draft.from, draft.to]) {
