@@ -2,13 +2,15 @@
 // length, and obeys one-way signs, but doesn't know which streets are listed or too narrow.
 import ./towns { Leg, Town }
 
-// All that can be seen of a leg. A bearing is in eighths of a circle, clockwise from north.
-pub data Way { name: Text, from: Text, to: Text, meters: Int, bearing: Int? }
+// The driver can see all of this but `street`, which is its index in the town. A bearing is in
+// eighths of a circle, clockwise from north.
+pub data Way { street: Size, name: Text, from: Text, to: Text, meters: Int, bearing: Int? }
 pub data Pass { way: Way, is_inspection: Bool }
 
 pub fn way_of(town: Town, leg: Leg) -> Way {
   street = town.streets[leg.street]
   way = Way {
+    street: leg.street,
     name: street.name.lower_ascii(),
     from: town.junctions[street.from],
     to: town.junctions[street.to],

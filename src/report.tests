@@ -1,5 +1,6 @@
 import ./districts { Percent, Scale }
 import ./driver
+import ./lookalikes
 import ./model { Junction, Sketch, forward, listed, one_way, town_of, two_way }
 import ./towns { Heading, Leg }
 
@@ -84,8 +85,18 @@ fn model_row(town: Town, planner: Str, legs: [Leg]) -> Text {
   "{planner} {amounts.map(meters => "{meters.with_commas()} m").join(" ")}"
 }
 
+// Does what the command asks of a volunteer whose file has lookalikes.
+fn with_lookalikes_renamed(take town: Town) -> Town {
+  while lookalikes.find(town.streets) is some((_, later)) {
+    town.streets[later].name = "Renamed{later}"
+  }
+
+  town
+}
+
 // Checks every line of the report on a town's plan, and returns the planner that won.
-fn check_report(town: Town) -> Planner {
+fn check_report(drawn: Town) -> Planner {
+  town = with_lookalikes_renamed(drawn)
   plan = plans.make(town) else panic("there's no plan")
   (some(first), some(second)) = (plan.nearest_first, plan.balanced) else panic("a tour is invalid")
   (old_legs, new_legs) = (first.steps.map(step => step.leg), second.steps.map(step => step.leg))
