@@ -79,6 +79,12 @@ test "where a street forks, the branch gets a line of its own" {
   ]
 }
 
+test "a branch with no heading makes a fork too" {
+  town = town_of([named("A", 0, 1, :east), named("A", 1, 2, :east), named("A", 1, 3, none)])
+  expect lines_of(town, inspecting([forward(0), forward(1)]))
+    == ["Head east on A to J1, 100, true", "Continue on A to J2, 100, true"]
+}
+
 test "the oncoming side of a divided avenue isn't a fork" {
   sides = [(0, 1, Heading.east), (1, 2, :east), (2, 1, :west), (1, 0, :west)]
   town = town_of(sides.map(((from, to, heading)) => Street {
