@@ -68,10 +68,14 @@ table eighths_to_the_right(action: Str) -> Int? {
   else                    => none
 }
 
-// Whether a driver who came by `arrival` could take an action to mean `exit`.
+// Whether a driver who came by `arrival` could take an action to mean `exit`. Nobody on the road
+// can see that a heading was left blank, so such a street may lie in any direction.
 fn could_mean(action: Str, arrival: Way?, exit: Way) -> Bool {
-  if action == "Turn around onto" and arrival?.reversed() == exit { return true }
-  bearing = exit.bearing else return action == "Take"
+  if action == "Take" or (action == "Turn around onto" and arrival?.reversed() == exit) {
+    return true
+  }
+
+  bearing = exit.bearing else return true
   if action == "Head {compass.words().list()[bearing]} on" { return true }
   arrival?.bearing is some(facing) and eighths_to_the_right(action) == (bearing - facing + 8) % 8
 }
