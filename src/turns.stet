@@ -81,23 +81,31 @@ pub fn directions(town: Town, steps: [Step]) -> List<Direction> {
   lines
 }
 
-// The legs that leave a junction beside another with the same name and heading. A narrow street
-// counts, since the driver may not see that it is, but the wrong way along a one-way street
-// doesn't.
+// The legs that leave a junction beside another with the same name, and the same heading or none. A
+// narrow street counts, since the driver may not see that it is, but the wrong way along a one-way
+// street doesn't.
 fn fork_legs(town: Town) -> Set<Leg> {
-  var first_seen = Map<(Size, Text, Heading), Leg>(), forks = Set<Leg>()
+  var exits = Map<Signpost, List<Leg>>()
   for index, street in town.streets {
+    name = unicode.name_key(street.name)
     for leg in [Leg { street: index }, Leg { street: index, is_reversed: true }] {
       if leg.is_reversed and street.is_one_way { continue }
-      heading = heading_of(town, leg) else continue
-      first =
-        first_seen.get_or_insert((town.start_of(leg), unicode.name_key(street.name), heading), leg)
-      if first != leg { forks.extend([first, leg]) }
+      signpost = Signpost { junction: town.start_of(leg), name, heading: heading_of(town, leg) }
+      exits.get_or_insert(signpost, []).push(leg)
     }
+  }
+
+  var forks = Set<Leg>()
+  for signpost, legs in exits {
+    is_beside_blank =
+      signpost.heading is not none and exits.has(Signpost { ..signpost, heading: none })
+    if legs.size > 1 or is_beside_blank { forks.extend(legs) }
   }
 
   forks
 }
+
+type Signpost { junction: Size, name: Text, heading: Heading? }
 
 // How to enter a street when there's no earlier heading to turn from.
 fn compass_action(town: Town, leg: Leg) -> Text {
