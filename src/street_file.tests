@@ -90,6 +90,12 @@ test "ditto marks that would hide a street are refused" {
     == "line 3: a quote mark here joins the next row to this one"
 }
 
+test "a header whose quotes have taken in a row is refused" {
+  file = "notes,{header.trim()},\"crew\nripio\",Prat,A,B,1,no,,yes,Ana\n"
+    + "ripio,Prat,A,C,1,no,,yes,\"Ana\nripio\",Prat,A,D,1,no,,yes,Ana\n"
+  expect refusal(file) == "line 1: the names of the columns must be on one line"
+}
+
 test "a note may have several lines" {
   expect refusal("notes,{header}\"ripio, cuesta\nperro bravo\",Prat,A,B,1,no,,yes\n") is none
 }
