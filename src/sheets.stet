@@ -6,8 +6,8 @@ import unicode
 pub data Sheet { columns: List<Text>, rows: List<Row> }
 pub data Row { line: Size, cells: List<Text> }
 
-// The row that starts on this line has taken in the next one.
-pub data RunOnRow { line: Size }
+// What starts on this line has taken in the next one, so a street might be lost.
+pub type RunOn = header(line: Size) | row(line: Size)
 
 // Leaves out the empty rows, and takes the first of the others as the header. Fails unless every
 // row has a cell for each column, and no two columns have the same name.
@@ -27,6 +27,8 @@ pub fn read(text: Str) -> Sheet {
 }
 
 fn column_names(header: Row) -> List<Text> {
+  if has_line_break(header.cells) { fail RunOn.header(header.line) }
+
   names = header.cells.map(cell => unicode.name_key(cell))
   given = names.filter(name => not name.is_empty())
   if Set.of(given).size < given.size {
@@ -52,7 +54,7 @@ fn split(text: Str) -> List<Row> {
       and table[rows.size..] == csv.table_of(reader.remaining(), separator)
       and every i, row in rows { are_same_cells(row.cells, table[i]) }
 
-    if runs_on(reader.row, separator) { fail RunOnRow { line: reader.line } }
+    if runs_on(reader.row, separator) { fail RunOn.row(reader.line) }
     rows.push(Row { line: reader.line, cells: reader.row })
   }
 
@@ -63,8 +65,10 @@ fn split(text: Str) -> List<Row> {
 // CSV. Unlike a note with several lines, it leaves a whole row's separators inside the cells.
 fn runs_on(cells: [Text], separator: csv.Separator) -> Bool {
   enclosed = cells.sum(cell => cell.bytes.count(byte => byte == separator))
-  cells.any(cell => cell.has('\n')) and enclosed >= cells.size - 1
+  has_line_break(cells) and enclosed >= cells.size - 1
 }
+
+fn has_line_break(cells: [Text]) -> Bool { cells.any(cell => cell.has('\n')) }
 
 // Empty rows would mislead the guess. The header has letters in it, and so does each street.
 fn separator_of(text: Str) -> csv.Separator {

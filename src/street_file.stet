@@ -9,7 +9,7 @@ import ./towns { Heading, Length, Meters, Street, Town, Width }
 pub type Problem =
   | not_utf8
   | bad_csv(csv.ParseError)
-  | run_on_row(line: Size)
+  | run_on(sheets.RunOn)
   | missing_column(Text)
   | bad_cell(BadCell)
   | lookalike_rows(first_line: Size, second_line: Size)
@@ -21,7 +21,8 @@ pub fn Problem.message(self) -> Text {
   match self {
     :not_utf8 => "the file isn't UTF-8 text"
     :bad_csv(error) => "{error}"
-    :run_on_row(line) => "line {line}: a quote mark here joins the next row to this one"
+    :run_on(:header(line)) => "line {line}: the names of the columns must be on one line"
+    :run_on(:row(line)) => "line {line}: a quote mark here joins the next row to this one"
     :missing_column(column) => "there's no column named {column}"
     :bad_cell(cell) => "line {cell.line}: {cell.column} must be {cell.expected}"
     :lookalike_rows(first, second) =>
@@ -53,7 +54,7 @@ pub fn parse(bytes: [u8], station_name: Str, truck_width: Width) -> Town {
   sheet = sheets.read(text) catch e {
     match e {
       csv.ParseError(error) => fail Problem.bad_csv(error)
-      sheets.RunOnRow(row) => fail Problem.run_on_row(row.line)
+      sheets.RunOn(run_on) => fail Problem.run_on(run_on)
     }
   }
 
