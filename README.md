@@ -37,14 +37,14 @@ Build it with `stet build`, which needs a C compiler. Keep main.foreign beside t
 Connecting is all the driving that isn't inspecting. Repeated is the part of that along streets which
 the truck has already driven.
 
-It exits with 0 once it has a plan, even if some streets are out of reach, with 2 for bad input, and
-with 1 if neither tour passes the checks. A town of 7,000 streets takes about 4 seconds, and one of
-70,000 about a minute and a half.
+It exits with 0 once it has a plan, even if some streets are out of reach, with 2 for bad input, with
+1 if neither tour passes the checks, and with 101 if it crashes or can't write the report. A town of
+7,000 streets takes about 4 seconds, and a grid of 70,000 about a minute and a half.
 
 ## The street file
 It's a UTF-8 CSV file, with commas or semicolons. Each row is one *street*, which means the stretch
 between two junctions, so a long avenue has many rows. Include the streets that aren't due, since the
-truck may need them.
+truck may need them. Enter each one once. Two rows that a turn list couldn't tell apart are refused.
 
 | Column | Holds |
 |-|-|
@@ -64,9 +64,11 @@ These hold for every run that prints a report. They don't say that a run gets th
   and listing that are written in it. Only a blank max_width lets any truck through.
 - Streets meet exactly where their ends have the same name, apart from case and outer spaces.
 - The station and the truck's width are those on the command line.
+- No two streets look alike, as src/lookalikes.stet defines that. That's checked on every run, and
+  the check is proved to find such a pair exactly when there is one.
 
-This proof takes the separator as it was guessed, and leaves it to Stet's libraries what a cell, a
-number and the same name are. It leaves out the headings.
+This proof takes the separator as it was guessed, and leaves it to Stet's libraries what a row, a
+cell, a number and the same name are. It leaves out reading the headings.
 
 **The chosen tour keeps the rules** (src/rules.stet). Nothing is proved about the C module or the
 balanced planner. Instead, each tour is checked on every run, and the check is proved to accept
@@ -90,6 +92,7 @@ Most of these are compared with plain models, on generated towns. Those range fr
 grids with diagonals, loops, doubled streets, blank headings and lengths at the limit.
 - That a good file is accepted, in any order of columns and with either separator, that its headings
   are read, and what's said about a bad one.
+- That stray quote marks can't hide a row.
 - That both planners do come up with a valid tour, and that the connections balance each junction as
   cheaply as their directions allow. If the C module crashes, or misses a drive that the balanced
   planner needs, the command stops with no turn list.
@@ -99,8 +102,8 @@ grids with diagonals, loops, doubled streets, blank headings and lengths at the 
   under the address and undefined-behavior sanitizers. The rest of the program's memory use, and its
   speed, are only measured by hand.
 - The turn list. A model driver reads it, and has to make exactly the tour's passes without
-  guessing, whichever tour wins. Two rows with the same name, ends, length and heading look the same
-  to that driver (see NOTES.md). test/city.py follows the built program too, through up to 7,000
+  guessing, whichever tour wins. test/city.py follows the built program too, through up to 7,000
   streets.
 - The names and reasons of the streets that are out of reach, and the comparison's figures.
 - That the same file gives the same tour.
+- The exit codes 0, 1 and 2.
