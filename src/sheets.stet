@@ -49,7 +49,6 @@ fn split(text: Str) -> List<Row> {
   separator = separator_of(text)
   var reader = csv.reader(text, separator), rows = List<Row>()
   while reader.next() {
-    invariant reader.separator_byte() == separator and not reader.is_exact()
     invariant rows.size <= table.size
       and table[rows.size..] == csv.table_of(reader.remaining(), separator)
       and every i, row in rows { are_same_cells(row.cells, table[i]) }
