@@ -126,6 +126,73 @@ test "two rows that a turn list couldn't tell apart are refused" with scenarios 
   })
 }
 
+test "a street that's entered twice is refused, whatever its lengths" with scenarios {
+  rows = """
+    Prat,Cuartel,Plaza,120,no,,yes,E
+    Pasaje Sur,Plaza,Caleta,60,no,2.2,yes,S
+    Pasaje Sur,Plaza,Caleta,61,no,,yes,S
+    """
+  with_streets(rows, () => {
+    expect run_command(usual_arguments)
+      == refused("town.csv: lines 3 and 4 look like the same street, so remove or rename one")
+  })
+}
+
+test "a street that's entered twice is refused, even under nearly the same name" with scenarios {
+  rows = """
+    Colón,Plaza,Escuela,140,no,2.2,yes,N
+    Prat,Cuartel,Plaza,120,no,,yes,E
+    Colon,Escuela,Plaza,{each(140, 300)},yes,,no,
+    """
+  with_streets(rows, () => {
+    expect run_command(usual_arguments)
+      == refused("town.csv: lines 2 and 4 look like the same street, so remove or rename one")
+  })
+}
+
+test "the two sides of a divided avenue are two streets" with scenarios {
+  with_streets("Prat,Cuartel,Plaza,120,yes,,yes,E\nPrat,Plaza,Cuartel,125,yes,,yes,W\n", () => {
+    expect run_command(usual_arguments) == CommandResult {
+      stdout: """
+        Start at Cuartel.
+        1.  120 m  INSPECT  Head east on Prat to Plaza
+        2.  125 m  INSPECT  Turn around onto Prat to Cuartel
+        Finish at Cuartel.
+
+        Inspects 2 of 2 listed streets.
+
+        Tour           Total  Inspecting  Connecting  Repeated
+        nearest-first  245 m       245 m         0 m       0 m
+        balanced       245 m       245 m         0 m       0 m
+        The turn list follows the balanced tour. The other is just as long.
+
+        """,
+    }
+  })
+}
+
+test "rows with different headings are two streets" with scenarios {
+  rows = "Los Aromos,Cuartel,Plaza,120,no,,no,E\nLos Aromos,Cuartel,Plaza,200,yes,,yes,N\n"
+  with_streets(rows, () => {
+    expect run_command(usual_arguments) == CommandResult {
+      stdout: """
+        Start at Cuartel.
+        1.  200 m  INSPECT  Head north on Los Aromos to Plaza
+        2.  120 m  drive    Turn left onto Los Aromos to Cuartel
+        Finish at Cuartel.
+
+        Inspects 1 of 1 listed street.
+
+        Tour           Total  Inspecting  Connecting  Repeated
+        nearest-first  320 m       200 m       120 m       0 m
+        balanced       320 m       200 m       120 m       0 m
+        The turn list follows the balanced tour. The other is just as long.
+
+        """,
+    }
+  })
+}
+
 test "if neither tour passes the checks, there's no turn list" with scenarios {
   with_streets("Prat,Cuartel,Plaza,100,no,,yes,", () => {
     // The old tour stays at home, and the balanced one is given no way back there.
