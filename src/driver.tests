@@ -1,9 +1,10 @@
-// Follows a printed turn list as a driver would. The driver can see each street's name, heading and
-// length, and obeys one-way signs, but doesn't know which streets are listed or too narrow.
+// Follows a printed turn list as a driver would. The driver can see each street's name and heading,
+// and obeys one-way signs, but doesn't know how long a street is, or which are listed or too
+// narrow.
 import ./towns { Leg, Town }
 
-// The driver can see all of this but `street`, which is its index in the town. A bearing is in
-// eighths of a circle, clockwise from north.
+// The driver can see all of this but `meters`, and `street`, which is its index in the town. A
+// bearing is in eighths of a circle, clockwise from north.
 pub data Way { street: Size, name: Text, from: Text, to: Text, meters: Int, bearing: Int? }
 pub data Pass { way: Way, is_inspection: Bool }
 
@@ -106,8 +107,8 @@ fn follow_line(exits: Map<Text, List<Way>>, station: Str, line: Line, edit passe
       exit.name == line.name and could_mean(action, arrival, exit)
     })
 
-    // Where there's a choice, the goal and the distance have to settle it.
-    direct = choices.filter(exit => exit.to == line.goal and exit.meters == left)
+    // Where there's a choice, the goal has to settle it.
+    direct = choices.filter(exit => exit.to == line.goal)
     expect if direct.is_empty() { choices.size == 1 } else { direct.all(exit => exit == direct[0]) }
     way = direct.first() else choices[0]
     passes.push(Pass { way, is_inspection: line.is_inspection })

@@ -1,11 +1,12 @@
 // Streets that a turn list couldn't tell apart. Most are one street that was entered twice.
 import unicode
+import ./spellings
 import ./towns { Length, Street }
 
 // Returns the indexes of two streets that are alike, if there are any.
 pub fn find(streets: [Street]) -> (Size, Size)? {
   claim if result is some((earlier, later)) {
-    earlier < later < streets.size and are_alike(streets[earlier], streets[later])
+    earlier < later < streets.size and could_be_confused(streets[earlier], streets[later])
   } else {
     are_absent(streets)
   }
@@ -42,8 +43,30 @@ fn span_of(street: Street) -> Span {
 
 pub spec fn are_absent(streets: [Street]) -> Bool {
   every later in 0..streets.size {
-    every earlier in 0..later { not are_alike(streets[earlier], streets[later]) }
+    every earlier in 0..later { not could_be_confused(streets[earlier], streets[later]) }
   }
+}
+
+// Whether a driver who is told a name, a heading and the next junction could take either street.
+// Nobody can see a length or a width limit from the corner.
+spec fn could_be_confused(a: Street, b: Street) -> Bool {
+  spellings.loose_key(a.name) == spellings.loose_key(b.name)
+    and ways(a).any(one => ways(b).any(other => look_the_same(one, other)))
+}
+
+// A bearing is in eighths of a circle.
+spec data Way { start: Int, end: Int, bearing: Int? }
+
+spec fn ways(street: Street) -> [Way] {
+  bearing = street.heading.map(heading => Int(heading))
+  there = Way { start: street.from, end: street.to, bearing }
+  back = Way { start: street.to, end: street.from, bearing: bearing.map(ahead => (ahead + 4) % 8) }
+  if street.is_one_way { [there] } else { [there, back] }
+}
+
+spec fn look_the_same(a: Way, b: Way) -> Bool {
+  are_apart = a.bearing is some(one) and b.bearing is some(other) and one != other
+  a.start == b.start and a.end == b.end and not are_apart
 }
 
 // Whether one line of a turn list could mean either street. The two sides of a divided avenue
