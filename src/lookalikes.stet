@@ -1,7 +1,6 @@
 // Streets that a turn list couldn't tell apart. Most are one street that was entered twice.
-import unicode
 import ./spellings
-import ./towns { Length, Street }
+import ./towns { Street }
 
 // Returns the indexes of two streets that are alike, if there are any.
 pub fn find(streets: [Street]) -> (Size, Size)? {
@@ -14,13 +13,16 @@ pub fn find(streets: [Street]) -> (Size, Size)? {
   var seen = Map<Span, List<Size>>()
   for later, street in streets {
     invariant are_absent(streets[..later])
-    invariant every _, indexes in seen { indexes.all(index => index < later) }
+    invariant every span, indexes in seen {
+      indexes.all(index => index < later and span_of(streets[index]) == span)
+    }
+
     invariant every i in 0..later {
       seen.get(span_of(streets[i])) is some(indexes) and indexes.has(i)
     }
 
     edit others = seen.get_or_insert(span_of(street), [])
-    if others.first_where(other => are_alike(streets[other], street)) is some(earlier) {
+    if others.first_where(other => share_a_direction(streets[other], street)) is some(earlier) {
       return (earlier, later)
     }
 
@@ -31,13 +33,13 @@ pub fn find(streets: [Street]) -> (Size, Size)? {
 }
 
 // Streets that are alike have the same span, so no others need to be compared.
-type Span { low_end: Size, high_end: Size, meters: Length }
+type Span { low_end: Size, high_end: Size, name: Text }
 
 fn span_of(street: Street) -> Span {
   Span {
     low_end: min(street.from, street.to),
     high_end: max(street.from, street.to),
-    meters: street.meters,
+    name: spellings.loose_key(street.name),
   }
 }
 
@@ -50,8 +52,17 @@ pub spec fn are_absent(streets: [Street]) -> Bool {
 // Whether a driver who is told a name, a heading and the next junction could take either street.
 // Nobody can see a length or a width limit from the corner.
 spec fn could_be_confused(a: Street, b: Street) -> Bool {
-  spellings.loose_key(a.name) == spellings.loose_key(b.name)
-    and ways(a).any(one => ways(b).any(other => look_the_same(one, other)))
+  spellings.loose_key(a.name) == spellings.loose_key(b.name) and have_a_like_way(a, b)
+}
+
+spec fn have_a_like_way(a: Street, b: Street) -> Bool {
+  opaque
+
+  claim if result {
+    min(a.from, a.to) == min(b.from, b.to) and max(a.from, a.to) == max(b.from, b.to)
+  }
+
+  ways(a).any(one => ways(b).any(other => look_the_same(one, other)))
 }
 
 // A bearing is in eighths of a circle.
@@ -69,13 +80,12 @@ spec fn look_the_same(a: Way, b: Way) -> Bool {
   a.start == b.start and a.end == b.end and not are_apart
 }
 
-// Whether one line of a turn list could mean either street. The two sides of a divided avenue
-// aren't alike, since they're never driven in the same direction.
-fn are_alike(a: Street, b: Street) -> Bool {
+// The two sides of a divided avenue don't, since they're one-way in opposite directions.
+fn share_a_direction(a: Street, b: Street) -> Bool {
+  claim result == have_a_like_way(a, b)
+
   are_both_one_way = a.is_one_way and b.is_one_way
-  a.meters == b.meters
-    and (run_together(a, b) or (not are_both_one_way and run_together(a, reversed(b))))
-    and unicode.name_key(a.name) == unicode.name_key(b.name)
+  run_together(a, b) or (not are_both_one_way and run_together(a, reversed(b)))
 }
 
 // A street with no heading might run in any direction.

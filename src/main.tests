@@ -117,6 +117,7 @@ test "two rows that a turn list couldn't tell apart are refused" with scenarios 
     "PRAT,Plaza,Cuartel,100,no,,yes,W",    // So it would if it's entered from the other end.
     "Prat,Cuartel,Plaza,100,no,2.4,no,E",  // The truck might not fit.
     "Prat,Cuartel,Plaza,100,no,2.4,no,",
+    "Prat,Cuartel,Plaza,300,no,,yes,E",
     "Prat,Cuartel,Plaza,100,yes,,no,E",  // It might come back the wrong way.
   )
 

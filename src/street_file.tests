@@ -103,7 +103,6 @@ test "a note may have several lines" {
 test "two rows with the same ends are two streets, if a turn list can tell them apart" {
   other = each(
     "E,Colón,A,B,100,yes,,yes",
-    "E,Prat,A,B,300,yes,,yes",
     "NE,Prat,A,B,100,yes,,yes",
     "W,Prat,B,A,100,yes,,yes",  // These two are the far side of a divided avenue.
     ",Prat,B,A,100,yes,,yes",
@@ -119,14 +118,15 @@ test "a damaged file is read or refused, and never causes a panic" (position: u1
   _ = refusal(file)
 }
 
-// The ways in which a cell can be written, beside what each one means.
-table Place | written: Str     | meaning: Int {
-  cuartel   | "Cuartel"        | 0
-  shouted   | " CUARTEL\u{a0}" | 0
-  nuble     | "Ñuble"          | 1
-  two_chars | "n\u{303}uble"   | 1
-  no_accent | "Nuble"          | 2
-  separated | "Prat, 1; \"2\"" | 3
+// The ways in which a cell can be written, beside what each one means. The names in a family are
+// nearly the same.
+table Place | written: Str     | meaning: Int | family: Int {
+  cuartel   | "Cuartel"        | 0            | 0
+  shouted   | " CUARTEL\u{a0}" | 0            | 0
+  nuble     | "Ñuble"          | 1            | 1
+  two_chars | "n\u{303}uble"   | 1            | 1
+  no_accent | "Nuble"          | 2            | 1
+  separated | "Prat, 1; \"2\"" | 3            | 2
 }
 
 table Answer | written: Str | meaning: Bool {
@@ -194,7 +194,7 @@ fn file_of(drafts: [Draft], separator: csv.Separator, seed: u64) -> Text {
 // For a drawn file that's refused for its lookalikes.
 fn expect_repeated_street(drafts: [Draft]) {
   streets = drafts.map(draft => {
-    (draft.name.meaning, [draft.from.meaning, draft.to.meaning].sorted(), draft.meters)
+    (draft.name.family, [draft.from.meaning, draft.to.meaning].sorted())
   })
 
   expect Set.of(streets).size < streets.size
