@@ -194,6 +194,71 @@ test "rows with different headings are two streets" with scenarios {
   })
 }
 
+test "a junction that's spelled in two ways is refused" with scenarios {
+  (first, further) = each(
+    ("Prat con Colón", "Prat con Colon"),
+    ("O'Higgins", "O’Higgins"),
+    ("La Plaza", "La  Plaza"),
+    ("La Plaza", "La\u{a0}Plaza"),
+  )
+
+  with_streets("Prat,Cuartel,{first},120,no,,yes,E\nColón,{further},Escuela,140,no,,yes,N", () => {
+    expect run_command(usual_arguments)
+      == refused("town.csv: lines 2 and 3 spell a junction in two ways: {first} and {further}")
+  })
+}
+
+test "each further spelling is reported once, on a line of its own" with scenarios {
+  rows = """
+    Colón,Peña,Pena,140,no,,no,N
+    Colón,La Plaza,O'Higgins,140,no,,yes,N
+    Lautaro,O'Higgins,Posta,90,no,,no,W
+
+    Baquedano,O’Higgins,"La
+    Plaza",80,no,,yes,N
+    Prat,PENA,Péna,120,no,,yes,E
+    """
+  with_streets(rows, () => {
+    expect run_command(usual_arguments) == CommandResult {
+      exit_code: 2,
+      stderr: """
+        hydrants: town.csv: line 2 spells a junction in two ways: Peña and Pena
+        hydrants: town.csv: lines 3 and 6 spell a junction in two ways: O'Higgins and O’Higgins
+        hydrants: town.csv: lines 3 and 6 spell a junction in two ways: La Plaza and La\\nPlaza
+        hydrants: town.csv: lines 2 and 8 spell a junction in two ways: Peña and Péna
+
+        """,
+    }
+  })
+}
+
+test "junctions whose names differ in any other way are separate" with scenarios {
+  rows = """
+    Prat,Cuartel,1 12,120,yes,,yes,E
+    Colón,1 12,11 2,140,yes,,yes,N
+    Lautaro,11 2,CUARTEL,180,yes,,no,SW
+    """
+  with_streets(rows, () => {
+    expect run_command(usual_arguments) == CommandResult {
+      stdout: """
+        Start at Cuartel.
+        1.  120 m  INSPECT  Head east on Prat to 1 12
+        2.  140 m  INSPECT  Turn left onto Colón to 11 2
+        3.  180 m  drive    Turn sharp left onto Lautaro to Cuartel
+        Finish at Cuartel.
+
+        Inspects 2 of 2 listed streets.
+
+        Tour           Total  Inspecting  Connecting  Repeated
+        nearest-first  440 m       260 m       180 m       0 m
+        balanced       440 m       260 m       180 m       0 m
+        The turn list follows the balanced tour. The other is just as long.
+
+        """,
+    }
+  })
+}
+
 test "if neither tour passes the checks, there's no turn list" with scenarios {
   with_streets("Prat,Cuartel,Plaza,100,no,,yes,", () => {
     // The old tour stays at home, and the balanced one is given no way back there.
