@@ -1,6 +1,13 @@
 // Names that are nearly the same, so that one may be a slip for the other.
 import unicode
 
+// Whether no two of these names are nearly the same.
+pub spec fn are_unmistakable(names: [Text]) -> Bool {
+  every later in 0..names.size {
+    every earlier in 0..later { loose_key(names[earlier]) != loose_key(names[later]) }
+  }
+}
+
 // Two names are nearly the same if they have the same loose key. It leaves out case, accents,
 // invisible characters, the spacing between and around words, and the shape of an apostrophe.
 pub fn loose_key(name: Str) -> Text {

@@ -4,6 +4,7 @@ import unicode
 import ./file_rules
 import ./lookalikes
 import ./sheets { Row, Sheet }
+import ./spellings
 import ./towns { Heading, Length, Meters, Street, Town, Width }
 
 pub type Problem =
@@ -48,6 +49,7 @@ pub fn parse(bytes: [u8], station_name: Str, truck_width: Width) -> Town {
       and result.truck_width == truck_width
   }
 
+  claim if succeeds { spellings.are_unmistakable(result.junctions) }
   claim if succeeds { lookalikes.are_absent(result.streets) }
 
   text = bytes.utf8() else fail Problem.not_utf8

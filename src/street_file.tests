@@ -120,13 +120,15 @@ test "a damaged file is read or refused, and never causes a panic" (position: u1
 
 // The ways in which a cell can be written, beside what each one means. The names in a family are
 // nearly the same.
-table Place | written: Str     | meaning: Int | family: Int {
-  cuartel   | "Cuartel"        | 0            | 0
-  shouted   | " CUARTEL\u{a0}" | 0            | 0
-  nuble     | "Ñuble"          | 1            | 1
-  two_chars | "n\u{303}uble"   | 1            | 1
-  no_accent | "Nuble"          | 2            | 1
-  separated | "Prat, 1; \"2\"" | 3            | 2
+table Place | written: Str      | meaning: Int | family: Int {
+  cuartel   | "Cuartel"         | 0            | 0
+  shouted   | " CUARTEL\u{a0}"  | 0            | 0
+  nuble     | "Ñuble"           | 1            | 1
+  two_chars | "n\u{303}uble"    | 1            | 1
+  no_accent | "Nuble"           | 2            | 1
+  hidden    | "Ñu\u{ad}ble"     | 4            | 1
+  spaced    | "Prat,  1; \"2\"" | 5            | 2
+  separated | "Prat, 1; \"2\""  | 3            | 2
 }
 
 table Answer | written: Str | meaning: Bool {
@@ -189,6 +191,79 @@ fn file_of(drafts: [Draft], separator: csv.Separator, seed: u64) -> Text {
   }
 
   writer.take_text()
+}
+
+// The line that a draft is on, in `file_of` them.
+fn line_of(drafts: [Draft], index: Size) -> Int {
+  2 + index + drafts[..index + 1].count(draft => draft.follows_empty_row)
+}
+
+fn model_spellings(drafts: [Draft]) -> List<Text> {
+  ends = drafts.flat_map(draft => [draft.from, draft.to])
+  var messages = List<Text>()
+  for at, end in ends {
+    if ends[..at].any(other => other.meaning == end.meaning) { continue }
+    first = ends[..at].find_where(other => other.family == end.family) else continue
+    (line, further_line) = (line_of(drafts, first / 2), line_of(drafts, at / 2))
+    subject = if line == further_line {
+      "line {line} spells"
+    } else {
+      "lines {line} and {further_line} spell"
+    }
+
+    names = "{unicode.trim(ends[first].written)} and {unicode.trim(end.written)}"
+    messages.push("{subject} a junction in two ways: {names}")
+  }
+
+  messages
+}
+
+fn is_doubled(a: Draft, b: Draft) -> Bool {
+  if a.name.family != b.name.family { return false }
+  eighths_apart =
+    a.heading.map(one => b.heading.map(other => (Int(one) - Int(other)).abs())) else none
+  is_along = a.from.meaning == b.from.meaning and a.to.meaning == b.to.meaning
+  is_against = a.from.meaning == b.to.meaning and a.to.meaning == b.from.meaning
+  (is_along and eighths_apart is none | some(0))
+    or (is_against
+      and eighths_apart is none | some(4)
+      and not (a.one_way.meaning and b.one_way.meaning))
+}
+
+// What should be said of the slips in a drawn file, or none if it has none.
+fn model_slips(drafts: [Draft]) -> Text? {
+  misspelled = model_spellings(drafts)
+  if not misspelled.is_empty() { return misspelled.join("\n") }
+
+  for later, draft in drafts {
+    earlier = drafts[..later].find_where(other => is_doubled(other, draft)) else continue
+    lines = "lines {line_of(drafts, earlier)} and {line_of(drafts, later)}"
+    return "{lines} look like the same street, so remove or rename one"
+  }
+
+  none
+}
+
+// Leaves out each draft that would add a slip to the ones before it.
+fn without_slips(drafts: [Draft]) -> List<Draft> {
+  var kept = List<Draft>()
+  for draft in drafts {
+    if model_slips(kept + [draft]) is none { kept.push(draft) }
+  }
+
+  kept
+}
+
+test "a drawn file is refused for exactly its slips, and before its station is looked for" (
+  drafts: List<Draft>,
+  last: Draft,
+  seed: u64,
+) {
+  // In a long file, the spellings would nearly always hide the doubled streets.
+  for rows in [drafts + [last], without_slips(drafts) + [last]] {
+    expect refusal(file_of(rows, ',', seed))
+      == (model_slips(rows) else "no street begins or ends at the station, A")
+  }
 }
 
 // For a drawn file that's refused for its lookalikes.
