@@ -19,7 +19,7 @@ Options is cli.Cli {
   streets as "STREETS", station as "--station JUNCTION", truck_width as "--truck-width METERS"
 }
 
-type Failure = bad_input(Text) | no_valid_tour
+type Failure = bad_input(messages: List<Text>) | no_valid_tour
 
 // These link the proved steps. The town comes from the file, the station and the width that were
 // asked for, and all that's printed is the report on that town's plan.
@@ -45,9 +45,9 @@ claim before Console.print(text) {
 claim never uses Console.print except [Console.print, cli.read, cli.report]
 
 fn read_town(file: cli.File, station: Str, truck_width: Width) -> Town {
-  bytes = io.read(file.path()) catch e { fail Failure.bad_input(e.unquoted()) }
+  bytes = io.read(file.path()) catch e { fail Failure.bad_input([e.unquoted()]) }
   street_file.parse(bytes, station, truck_width) catch problem {
-    fail Failure.bad_input("{file.text()}: {problem.message()}")
+    fail Failure.bad_input(problem.messages().map(message => "{file.text()}: {message}"))
   }
 }
 
@@ -55,7 +55,7 @@ fn run(options: Options) {
   claim succeeds == Console.print called
 
   truck_width = street_file.parse_width(options.truck_width)
-    else fail Failure.bad_input("--truck-width must be meters, such as 2.45")
+    else fail Failure.bad_input(["--truck-width must be meters, such as 2.45"])
   town = read_town(options.streets, options.station, truck_width)
   plan = plans.make(town) else fail Failure.no_valid_tour
   Console.print(report.of(town, plan).trim_suffix("\n"))
@@ -67,7 +67,10 @@ fn main() -> u8 {
   options = cli.read<Options>("hydrants") catch e { return cli.report(e) }
   run(options) catch failure {
     return match failure {
-      :bad_input(message) => io.report(2, "hydrants: {system.unquoted_line(message)}")
+      :bad_input(messages) => {
+        for message in messages { Log.line("hydrants: {system.unquoted_line(message)}") }
+        2
+      }
       :no_valid_tour => io.report(1, "hydrants: no tour passed the checks, which is a bug")
     }
   }

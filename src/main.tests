@@ -224,7 +224,7 @@ test "each further spelling is reported once, on a line of its own" with scenari
       stderr: """
         hydrants: town.csv: line 2 spells a junction in two ways: Peña and Pena
         hydrants: town.csv: lines 3 and 6 spell a junction in two ways: O'Higgins and O’Higgins
-        hydrants: town.csv: lines 3 and 6 spell a junction in two ways: La Plaza and La\\nPlaza
+        hydrants: town.csv: lines 3 and 6 spell a junction in two ways: La Plaza and La\\x0aPlaza
         hydrants: town.csv: lines 2 and 8 spell a junction in two ways: Peña and Péna
 
         """,

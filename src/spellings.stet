@@ -1,6 +1,33 @@
 // Names that are nearly the same, so that one may be a slip for the other.
 import unicode
 
+// Returns the index of each name that's nearly the same as an earlier one, in order, and before it
+// the index of the first such name.
+pub fn find_clashes(names: [Text]) -> List<(Size, Size)> {
+  claim every (first, further) in result {
+    first < further < names.size and loose_key(names[first]) == loose_key(names[further])
+  }
+
+  claim if result.is_empty() { are_unmistakable(names) }
+
+  var firsts = Map<Text, Size>(), clashes = List<(Size, Size)>()
+  for index, name in names {
+    invariant every key, first in firsts { first < index and loose_key(names[first]) == key }
+    invariant every (first, further) in clashes {
+      first < further < index and loose_key(names[first]) == loose_key(names[further])
+    }
+
+    invariant if clashes.is_empty() {
+      every i in 0..index { firsts.get(loose_key(names[i])) == i }
+    }
+
+    first = firsts.get_or_insert(loose_key(name), index)
+    if first != index { clashes.push((first, index)) }
+  }
+
+  clashes
+}
+
 // Whether no two of these names are nearly the same.
 pub spec fn are_unmistakable(names: [Text]) -> Bool {
   every later in 0..names.size {

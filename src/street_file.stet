@@ -13,23 +13,42 @@ pub type Problem =
   | run_on(sheets.RunOn)
   | missing_column(Text)
   | bad_cell(BadCell)
+  | misspelled_junctions(List<Clash>)
   | lookalike_rows(first_line: Size, second_line: Size)
   | unknown_station(Text)
 
 pub data BadCell { line: Size, column: Text, expected: Text }
 
-pub fn Problem.message(self) -> Text {
-  match self {
+// Two junctions' names that are nearly the same, each with the line where it first appears.
+pub data Clash { first: Spelling, further: Spelling }
+pub data Spelling { name: Text, line: Size }
+
+// Each message is for a line of its own.
+pub fn Problem.messages(self) -> List<Text> {
+  message: Text = match self {
     :not_utf8 => "the file isn't UTF-8 text"
     :bad_csv(error) => "{error}"
     :run_on(:header(line)) => "line {line}: the names of the columns must be on one line"
     :run_on(:row(line)) => "line {line}: a quote mark here joins the next row to this one"
     :missing_column(column) => "there's no column named {column}"
     :bad_cell(cell) => "line {cell.line}: {cell.column} must be {cell.expected}"
+    :misspelled_junctions(clashes) => return clashes.map(clash => clash.message())
     :lookalike_rows(first, second) =>
       "lines {first} and {second} look like the same street, so remove or rename one"
     :unknown_station(name) => "no street begins or ends at the station, {name}"
   }
+
+  [message]
+}
+
+fn Clash.message(self) -> Text {
+  subject = if @first.line == @further.line {
+    "line {@first.line} spells"
+  } else {
+    "lines {@first.line} and {@further.line} spell"
+  }
+
+  "{subject} a junction in two ways: {@first.name} and {@further.name}"
 }
 
 // A file without one of these is refused, so that a misspelled heading can't lift a limit.
@@ -66,6 +85,12 @@ pub fn parse(bytes: [u8], station_name: Str, truck_width: Width) -> Town {
 
   var junctions = Junctions {}
   streets = read_streets(sheet, edit junctions)
+  clashes = spellings.find_clashes(junctions.names).map(((first, further)) => Clash {
+    first: junctions.spelling(first),
+    further: junctions.spelling(further),
+  })
+
+  if not clashes.is_empty() { fail Problem.misspelled_junctions(clashes) }
   if lookalikes.find(streets) is some((earlier, later)) {
     fail Problem.lookalike_rows(sheet.rows[earlier].line, sheet.rows[later].line)
   }
@@ -82,19 +107,27 @@ pub fn parse_width(text: Str) -> Width? {
   Width.of(try Meters.read(text.replace(",", ".")))
 }
 
-// The junctions seen so far, each under the first spelling of its name.
-type Junctions { names: List<Text> = [], indexes: Map<Text, Size> = Map() }
+// The junctions seen so far, each under the first spelling of its name, and the line that has it.
+type Junctions { names: List<Text> = [], lines: List<Size> = [], indexes: Map<Text, Size> = Map() }
   claim every key, index in @indexes {
     index < @names.size and unicode.name_key(@names[index]) == key
   }
   claim every index, name in @names { @indexes.get(unicode.name_key(name)) == index }
 
-fn Junctions.index_of(edit self, name: Str) -> Size {
+fn Junctions.index_of(edit self, name: Str, line: Size) -> Size {
   claim file_rules.is_named(@names, result, name) and (old @names).is_prefix_of(@names)
 
   index = @indexes.get_or_insert(unicode.name_key(name), @names.size)
-  if index == @names.size { @names.push(name) }
+  if index == @names.size {
+    @names.push(name)
+    @lines.push(line)
+  }
+
   index
+}
+
+fn Junctions.spelling(self, index: Size) -> Spelling {
+  Spelling { name: @names[index], line: @lines[index] }
 }
 
 fn read_streets(sheet: Sheet, edit junctions: Junctions) -> List<Street> {
@@ -128,8 +161,8 @@ fn read_street(cells: Cells, edit junctions: Junctions) -> Street {
 
   Street {
     name: read_name(cells, "street"),
-    from: junctions.index_of(read_name(cells, "from")),
-    to: junctions.index_of(read_name(cells, "to")),
+    from: junctions.index_of(read_name(cells, "from"), cells.row.line),
+    to: junctions.index_of(read_name(cells, "to"), cells.row.line),
     meters: read_length(cells, "meters"),
     is_one_way: read_answer(cells, "one_way"),
     max_width: read_width_limit(cells, "max_width"),

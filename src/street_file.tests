@@ -2,9 +2,9 @@ import random
 
 const header = "street,from,to,meters,one_way,max_width,inspect\n"
 
-// The message for a file that's refused, with the station at A.
+// The messages for a file that's refused, with the station at A.
 fn refusal(file: [u8]) -> Text? {
-  _ = parse(file, "A", 2.5) catch problem { return problem.message() }
+  _ = parse(file, "A", 2.5) catch problem { return problem.messages().join("\n") }
   none
 }
 
@@ -109,6 +109,16 @@ test "two rows with the same ends are two streets, if a turn list can tell them 
   )
 
   expect parse("heading,{header}E,Prat,A,B,100,yes,,yes\n{other}", "A", 2.5).streets.size == 2
+}
+
+test "a bad row or cell is reported before a spelling" {
+  misspelled = "{header}Prat,Peña,Pena,1,no,,no\n"
+  expect refusal("{misspelled}Prat,A,B,1,,,no") == "line 3: one_way must be yes or no"
+  expect parse("{misspelled}Prat,A,B", "A", 2.5) fails :bad_csv(_)
+}
+
+test "a station whose name is only nearly a junction's is unknown" {
+  expect refusal("{header}Prat,Á,B,1,no,,no") == "no street begins or ends at the station, A"
 }
 
 test "a damaged file is read or refused, and never causes a panic" (position: u16, new_byte: u8?) {
@@ -266,15 +276,6 @@ test "a drawn file is refused for exactly its slips, and before its station is l
   }
 }
 
-// For a drawn file that's refused for its lookalikes.
-fn expect_repeated_street(drafts: [Draft]) {
-  streets = drafts.map(draft => {
-    (draft.name.family, [draft.from.meaning, draft.to.meaning].sorted())
-  })
-
-  expect Set.of(streets).size < streets.size
-}
-
 table Blank | written: Str {
   nothing   | ""
   space     | " "
@@ -285,16 +286,15 @@ table Blank | written: Str {
 data EmptyRow { position: u8, cells: List<Blank> }
 
 test "empty rows make no difference, wherever they are and whatever their length" (
-  first: Draft,
-  others: List<Draft>,
+  drawn: List<Draft>,
   empty_rows: List<EmptyRow>,
   has_semicolons: Bool,
   seed: u64,
 ) {
-  file = file_of([first] + others, if has_semicolons { ';' } else { ',' }, seed)
-  town = parse(file, first.to.written, 2.5) catch :lookalike_rows(_, _) {
-    return expect_repeated_street([first] + others)
-  }
+  drafts = without_slips(drawn)
+  first = drafts.first() else return
+  file = file_of(drafts, if has_semicolons { ';' } else { ',' }, seed)
+  town = parse(file, first.to.written, 2.5)
 
   var lines = file.lines().map(line => Text(line))
   for row in empty_rows {
@@ -336,15 +336,14 @@ test "wherever quote marks stray, a file is refused or has a street for each lin
 }
 
 test "every row reaches the town as it was written" (
-  drafts: List<Draft>,
+  drawn: List<Draft>,
   has_semicolons: Bool,
   seed: u64,
 ) {
+  drafts = without_slips(drawn)
   station = drafts.last()?.to else return
   file = file_of(drafts, if has_semicolons { ';' } else { ',' }, seed)
-  town = parse(file, station.written, 2.5) catch :lookalike_rows(_, _) {
-    return expect_repeated_street(drafts)
-  }
+  town = parse(file, station.written, 2.5)
 
   var places = List<Place>()  // in the spelling that comes first
   for place in drafts.flat_map(draft => [draft.from, draft.to]) {
