@@ -58,6 +58,7 @@ spec fn could_be_confused(a: Street, b: Street) -> Bool {
 spec fn have_a_like_way(a: Street, b: Street) -> Bool {
   opaque
 
+  // This is why `find` may compare only the streets in one span.
   claim if result {
     min(a.from, a.to) == min(b.from, b.to) and max(a.from, a.to) == max(b.from, b.to)
   }
@@ -80,7 +81,8 @@ spec fn look_the_same(a: Way, b: Way) -> Bool {
   a.start == b.start and a.end == b.end and not are_apart
 }
 
-// The two sides of a divided avenue don't, since they're one-way in opposite directions.
+// Whether two streets might be driven in the same direction between the same junctions. The two
+// sides of a divided avenue can't be, since they're one-way in opposite directions.
 fn share_a_direction(a: Street, b: Street) -> Bool {
   claim result == have_a_like_way(a, b)
 

@@ -230,14 +230,16 @@ fn model_spellings(drafts: [Draft]) -> List<Text> {
 
 fn is_doubled(a: Draft, b: Draft) -> Bool {
   if a.name.family != b.name.family { return false }
-  eighths_apart =
-    a.heading.map(one => b.heading.map(other => (Int(one) - Int(other)).abs())) else none
+  is_divided = a.one_way.meaning and b.one_way.meaning
   is_along = a.from.meaning == b.from.meaning and a.to.meaning == b.to.meaning
   is_against = a.from.meaning == b.to.meaning and a.to.meaning == b.from.meaning
-  (is_along and eighths_apart is none | some(0))
-    or (is_against
-      and eighths_apart is none | some(4)
-      and not (a.one_way.meaning and b.one_way.meaning))
+  (is_along and may_be_apart_by(a, b, 0))
+    or (is_against and may_be_apart_by(a, b, 4) and not is_divided)
+}
+
+fn may_be_apart_by(a: Draft, b: Draft, eighths: Int) -> Bool {
+  (some(one), some(other)) = (a.heading, b.heading) else return true
+  (Int(one) - Int(other)).abs() == eighths
 }
 
 // What should be said of the slips in a drawn file, or none if it has none.
