@@ -44,7 +44,7 @@ It exits with 0 once it has a plan, even if some streets are out of reach, with 
 ## The street file
 It's a UTF-8 CSV file, with commas or semicolons. Each row is one *street*, which means the stretch
 between two junctions, so a long avenue has many rows. Include the streets that aren't due, since the
-truck may need them. Enter each one once. Two rows that a turn list couldn't tell apart are refused.
+truck may need them. Enter each one once.
 
 | Column | Holds |
 |-|-|
@@ -56,6 +56,26 @@ truck may need them. Enter each one once. Two rows that a turn list couldn't tel
 | inspect | yes if it's listed for hydrant checks, or else no |
 | heading | N, NE, E, SE, S, SW, W or NW, going from `from` to `to`. It may be blank or left out, and then the turn list can't say left or right |
 
+### Slips of typing
+Two kinds of slip get a file refused.
+- **A junction that's spelled in two ways,** which means two names that are nearly the same. Names
+  that differ only in case or outer spaces, such as Plaza and PLAZA, are simply one junction. Every
+  further spelling is reported in one run:
+
+      hydrants: town.csv: lines 2 and 3 spell a junction in two ways: Peña and Pena
+
+- **A street that's entered twice,** which means two rows with the same ends, and names that are the
+  same or nearly the same, whatever their lengths. They're accepted as two streets if their headings
+  show that they run in different directions, or they're one-way in opposite directions.
+
+Two names are *nearly the same* if they're equal once you:
+- ignore case, accents (ñ counts as n), invisible characters and spaces at either end
+- count any run of inner white space as one space
+- count these five marks as one: ' ’ ‘ ´ `
+
+Nothing else is ignored. So other misspellings, and a block that's entered twice with different
+headings, aren't noticed, and can still give a wrong plan.
+
 ## What's proved
 These hold for every run that prints a report. They don't say that a run gets that far.
 
@@ -64,8 +84,12 @@ These hold for every run that prints a report. They don't say that a run gets th
   and listing that are written in it. Only a blank max_width lets any truck through.
 - Streets meet exactly where their ends have the same name, apart from case and outer spaces.
 - The station and the truck's width are those on the command line.
-- No two streets look alike, as src/lookalikes.stet defines that. That's checked on every run, and
-  the check is proved to find such a pair exactly when there is one.
+- No two junctions have nearly the same name (src/spellings.stet).
+- No two streets with the same or nearly the same name lead from one junction to the same next one,
+  unless their headings there are both given and differ (src/lookalikes.stet).
+
+Those last two are checked on every run, and each check is proved to find such a pair exactly when
+there is one. Which names are nearly the same is only tested.
 
 This proof takes the separator as it was guessed, and leaves it to Stet's libraries what a row, a
 cell, a number and the same name are. It leaves out reading the headings.
@@ -92,6 +116,8 @@ Most of these are compared with plain models, on generated towns. Those range fr
 grids with diagonals, loops, doubled streets, blank headings and lengths at the limit.
 - That a good file is accepted, in any order of columns and with either separator, that its headings
   are read, and what's said about a bad one.
+- That the slips are reported in order, with the right names and lines, and that every further
+  spelling is.
 - That stray quote marks can't hide a row.
 - That both planners do come up with a valid tour, and that the connections balance each junction as
   cheaply as their directions allow. If the C module crashes, or misses a drive that the balanced
@@ -102,8 +128,8 @@ grids with diagonals, loops, doubled streets, blank headings and lengths at the 
   under the address and undefined-behavior sanitizers. The rest of the program's memory use, and its
   speed, are only measured by hand.
 - The turn list. A model driver reads it, and has to make exactly the tour's passes without
-  guessing, whichever tour wins. test/city.py follows the built program too, through up to 7,000
-  streets.
+  guessing or seeing lengths, whichever tour wins. test/city.py follows the built program too,
+  through up to 7,000 streets.
 - The names and reasons of the streets that are out of reach, and the comparison's figures.
 - That the same file gives the same tour.
 - The exit codes 0, 1 and 2.
