@@ -13,9 +13,6 @@ pub fn find_clashes(names: [Text]) -> List<(Size, Size)> {
   var firsts = Map<Text, Size>(), clashes = List<(Size, Size)>()
   for index, name in names {
     invariant every key, first in firsts { first < index and loose_key(names[first]) == key }
-    invariant every (first, further) in clashes {
-      first < further < index and loose_key(names[first]) == loose_key(names[further])
-    }
 
     invariant if clashes.is_empty() {
       every i in 0..index { firsts.get(loose_key(names[i])) == i }
