@@ -1,24 +1,25 @@
 # Notes
 
 ## Open questions
-- **Should a turn list's line end at a fork whose branches have nearly the same name?** Say that
-  Colón runs east through Plaza to Escuela, and Colon runs east from Plaza to Caleta. Their ends
-  differ, so the file is accepted, and one line says "Head east on Colón to Escuela". If the signs
-  on both say Colón, the driver has to guess at Plaza, against rule 7. Ending the line there would
-  change the report of an accepted file, which the ticket on slips of typing ruled out.
+None.
 
 ## Rules that must always hold
 1. Every listed street that the truck can reach, and come back from, is inspected exactly once.
+   With `--minutes`, that's every listed street that fits in an outing of its own, over all the
+   outings.
 2. Every other listed street is named, so that none is forgotten.
-3. The drive starts and ends at the station, and each street begins where the last one ended.
+3. The drive, or each outing, starts and ends at the station, and each street begins where the last
+   one ended.
 4. The truck is never sent the wrong way along a one-way street, or into one that's too narrow.
-5. Of the old tour and the balanced one, we get the shorter that keeps these rules.
+5. Of the old tour and the balanced one, we get the shorter that keeps these rules. With
+   `--minutes`, they're compared once they're cut.
 6. Each row's direction, width limit and listing are planned for as they were written.
 7. A driver who follows the turn list drives the chosen tour, and never has to guess between streets.
 8. No plan is printed for a file in which two junctions have nearly the same name.
 9. No plan is printed for a file with two rows that a driver could tell apart only by their lengths,
    or by nearly the same names.
 10. Looking for those two slips never costs any other file its plan, or changes it.
+11. No outing takes longer than `--minutes`, by its exact time.
 
 ## Other rules
 - The comparison gives both Connecting and Repeated. The tour is chosen by its total.
@@ -26,8 +27,18 @@
 - The truck may turn around at any junction.
 - One pass, in either direction, inspects a two-way street.
 - If the old module crashes or misses a drive, the command stops loudly, with no turn list.
-- A listed street is inspected the first time that the truck drives it.
-- If the two tours are equally long, the balanced one is chosen.
+- A listed street is inspected the first time that the truck drives it. In outings, it waits for its
+  turn in the tour's order, and every other pass along it says `drive`.
+- If the two tours are equally long, the one with fewer outings is chosen, and then the balanced one.
+- For the outings, both tours are planned as if the streets that are too far weren't listed. A tour
+  that breaks a rule isn't cut, and counts as invalid.
+- The outings keep the tour's order and directions, but a street that fits alone only in its other
+  direction is reversed. Every drive out, between inspections and home is a shortest legal one.
+- The cuts give the fewest outings, then the least distance, then the most streets in the first
+  outing, in the second, and so on.
+- A street is only called too far if the truck could otherwise reach it and come back.
+- The outings' numbers, distances and times have commas for thousands. The numbers of a turn list's
+  lines don't, and nor may those on the command line.
 - The same file and options always give the same tour.
 - A truck that's exactly as wide as a street's limit may use it.
 - A width has at most two decimal places, after a point or a comma. Further zeros are ignored.
@@ -39,8 +50,8 @@
   characters that aren't white space.
 - Each further spelling of a junction is reported once, beside the first spelling, in the order that
   they first appear, with `from` before `to`. Of the doubled streets, only the first is reported.
-- A refusal names one kind of problem. Unreadable rows and cells come first, then spellings, then
-  doubled streets, then an unknown station.
+- A refusal names one kind of problem. Options come first, then unreadable rows and cells, then
+  spellings, then doubled streets, then an unknown station.
 - Sí and si mean yes, and the headings O, SO and NO mean W, SW and NW.
 - A blank one_way or inspect is refused. Empty rows and unknown columns are ignored, but two
   columns with the same name are refused.
@@ -54,7 +65,7 @@
 - The turn list puts several streets on one line only if they have the same name and heading, and
   the truck inspects all of them or none.
 - A line also ends before it would come to a junction for the second time. Where two streets with
-  the same name and heading leave a junction, the one that's taken gets a line of its own. A blank
-  heading counts as the same as any other.
+  the same heading, and the same or nearly the same name, leave a junction, the one that's taken gets
+  a line of its own. A blank heading counts as the same as any other.
 - After a street with no heading, the next line gives a compass heading. It says "Take" if its own
   street has none.
