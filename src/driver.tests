@@ -8,11 +8,14 @@ import ./towns { Leg, Town }
 pub data Way { street: Size, name: Text, from: Text, to: Text, meters: Int, bearing: Int? }
 pub data Pass { way: Way, is_inspection: Bool }
 
+// A sign may not have the file's capitals or accents. The drawn names only have one on the o.
+fn as_on_a_sign(name: Str) -> Text { name.lower_ascii().replace("ó", "o") }
+
 pub fn way_of(town: Town, leg: Leg) -> Way {
   street = town.streets[leg.street]
   way = Way {
     street: leg.street,
-    name: street.name.lower_ascii(),
+    name: as_on_a_sign(street.name),
     from: town.junctions[street.from],
     to: town.junctions[street.to],
     meters: street.meters,
@@ -50,7 +53,7 @@ fn read_line(text: Str, number: Int) -> Line {
     meters: words[1].replace(",", "").to_int() else panic("that's no distance"),
     is_inspection: words[3] == "INSPECT",
     action: words[4..end - 3].join(" "),
-    name: words[end - 3].lower_ascii(),
+    name: as_on_a_sign(words[end - 3]),
     goal: words[end - 1],
   }
 }

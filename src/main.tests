@@ -259,6 +259,33 @@ test "junctions whose names differ in any other way are separate" with scenarios
   })
 }
 
+test "branches with nearly the same name make a fork" with scenarios {
+  rows = """
+    Colón,Cuartel,Plaza,120,no,,yes,E
+    Colón,Plaza,Escuela,140,no,,yes,E
+    Colon,Plaza,Caleta,60,no,2.2,no,E
+    """
+  with_streets(rows, () => {
+    expect run_command(usual_arguments) == CommandResult {
+      stdout: """
+        Start at Cuartel.
+        1.  120 m  INSPECT  Head east on Colón to Plaza
+        2.  140 m  INSPECT  Continue on Colón to Escuela
+        3.  260 m  drive    Turn around onto Colón to Cuartel
+        Finish at Cuartel.
+
+        Inspects 2 of 2 listed streets.
+
+        Tour           Total  Inspecting  Connecting  Repeated
+        nearest-first  520 m       260 m       260 m     260 m
+        balanced       520 m       260 m       260 m     260 m
+        The turn list follows the balanced tour. The other is just as long.
+
+        """,
+    }
+  })
+}
+
 test "if neither tour passes the checks, there's no turn list" with scenarios {
   with_streets("Prat,Cuartel,Plaza,100,no,,yes,", () => {
     // The old tour stays at home, and the balanced one is given no way back there.

@@ -32,6 +32,7 @@ table Name | text: Str {
   prat     | "Prat"
   shouted  | "PRAT"
   colon    | "Colon"
+  accented | "Colón"
 }
 
 type Course = usual | other | blank

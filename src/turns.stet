@@ -1,5 +1,5 @@
 // Turns a tour's steps into directions for the driver.
-import unicode
+import ./spellings
 import ./tours { Step }
 import ./towns { Heading, Leg, Town }
 
@@ -81,13 +81,13 @@ pub fn directions(town: Town, steps: [Step]) -> List<Direction> {
   lines
 }
 
-// The legs that leave a junction beside another with the same name, and the same heading or none. A
-// narrow street counts, since the driver may not see that it is, but the wrong way along a one-way
-// street doesn't.
+// The legs that leave a junction beside another with the same or nearly the same name, and the same
+// heading or none. A narrow street counts, since the driver may not see that it is, but the wrong
+// way along a one-way street doesn't.
 fn fork_legs(town: Town) -> Set<Leg> {
   var exits = Map<Signpost, List<Leg>>()
   for index, street in town.streets {
-    name = unicode.name_key(street.name)
+    name = spellings.loose_key(street.name)
     for leg in [Leg { street: index }, Leg { street: index, is_reversed: true }] {
       if leg.is_reversed and street.is_one_way { continue }
       signpost = Signpost { junction: town.start_of(leg), name, heading: heading_of(town, leg) }
