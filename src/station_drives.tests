@@ -1,0 +1,31 @@
+import ./districts { Scale }
+import ./model { Junction, Sketch }
+
+fn expect_shortest(town: Town, from: Size, to: Size, drive: List<Leg>?, meters: Int) {
+  expect (drive is none) == (meters == model.no_way)
+  legs = drive else return
+  expect model.end_of_drive(town, from, legs) == to and model.meters_of(town, legs) == meters
+}
+
+fn check_drives(town: Town) {
+  drives = StationDrives.of(town)
+  meters = model.distances(town)
+  for junction in 0..town.junctions.size {
+    (out, home) = (meters[town.station][junction], meters[junction][town.station])
+    expect (drives.meters_out(junction) else model.no_way) == out
+    expect (drives.meters_home(junction) else model.no_way) == home
+    expect_shortest(town, town.station, junction, drives.drive_out(junction), out)
+    expect_shortest(town, junction, town.station, drives.drive_home(junction), home)
+  }
+}
+
+test "a drawn town's drives are legal and the shortest" (
+  sketches: List<Sketch>,
+  station: Junction,
+) {
+  check_drives(model.sketched(sketches, station))
+}
+
+test "a drawn district's drives are legal and the shortest" (scale: Scale, seed: u64) {
+  check_drives(districts.draw(5, 5, scale, 0, seed))
+}
