@@ -1,4 +1,5 @@
 // Small generated towns, and slow, plain answers about them. Nothing here calls the program.
+import ./budgets { Budget }
 import ./towns { Leg, Street, Town, Width }
 
 pub const junction_count = 6
@@ -145,4 +146,38 @@ pub fn is_balanced(town: Town, legs: [Leg]) -> Bool {
   }
 
   starts.sorted() == ends.sorted()
+}
+
+type Pace = Int where 1 <= it <= 4
+type FewMinutes = Int where 1 <= it <= 60
+
+// A budget to suit a sketch, whose streets take from a quarter of a minute to 35 minutes each.
+pub data Allowance { minutes: FewMinutes, drive_pace: Pace, extra_to_inspect: Pace }
+
+pub fn Allowance.budget(self) -> Budget {
+  drive_pace = 250 * @drive_pace
+  Budget { minutes: @minutes, drive_pace, inspect_pace: drive_pace + 250 * (@extra_to_inspect - 1) }
+}
+
+// The exact time for so many meters of each job, in thousandths of a minute.
+pub fn time_of(budget: Budget, inspecting: Int, driving: Int) -> Int {
+  inspecting * budget.inspect_pace + driving * budget.drive_pace
+}
+
+// The due streets that no round trip can inspect in time, with the minutes that the quickest needs.
+pub fn far_streets(town: Town, budget: Budget) -> Map<Size, Int> {
+  meters = distances(town)
+  var needs = Map<Size, Int>()
+  for index in due_streets(town) {
+    street = town.streets[index]
+    times = ways(town, street).map(((from, to)) => {
+      time_of(budget, street.meters, meters[town.station][from] + meters[to][town.station])
+    })
+
+    if times.all(time => time > 1000 * budget.minutes) {
+      needs[index] = times.sorted()[0].ceil_div(1000)
+    }
+  }
+
+  needs
 }

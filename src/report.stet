@@ -43,10 +43,13 @@ fn coverage(town: Town, statuses: [Status]) -> Text {
   "{summary} Out of reach:\n{unicode.format_table(rows, [])}"
 }
 
-table explain(obstacle: Obstacle) -> Str {
-  :too_narrow   => "too narrow for the truck"
-  :no_way_there => "no legal way there"
-  :no_way_back  => "no legal way back to the station"
+fn explain(obstacle: Obstacle) -> Text {
+  match obstacle {
+    :too_narrow => "too narrow for the truck"
+    :no_way_there => "no legal way there"
+    :no_way_back => "no legal way back to the station"
+    :too_far(minutes) => "too far for one outing (needs {minutes.with_commas()} min)"
+  }
 }
 
 fn comparison(town: Town, plan: Plan) -> Text {

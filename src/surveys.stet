@@ -4,7 +4,7 @@ import ./rules
 import ./towns { Leg, Town }
 
 pub type Status = unlisted | due | unreachable(Obstacle)
-pub type Obstacle = too_narrow | no_way_there | no_way_back
+pub type Obstacle = too_narrow | no_way_there | no_way_back | too_far(minutes_needed: Int)
 
 // Returns the status of each of the town's streets.
 pub fn survey(town: Town) -> List<Status> {
