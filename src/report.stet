@@ -64,8 +64,9 @@ fn comparison(town: Town, plan: Plan) -> Text {
 
 fn comparison_row(town: Town, planner: Planner, checked: Tour?) -> List<Text> {
   tour = checked else return [title(planner), "invalid"]
-  inspecting = tour.meters_for(town, :inspect)
-  meters = [tour.meters, inspecting, tour.meters - inspecting, tour.meters_for(town, :repeat)]
+  inspecting = tours.meters_for(town, tour.steps, :inspect)
+  repeated = tours.meters_for(town, tour.steps, :repeat)
+  meters = [tour.meters, inspecting, tour.meters - inspecting, repeated]
   [title(planner)] + meters.map(amount => distance(amount))
 }
 

@@ -3,7 +3,8 @@ import ./rules
 import ./surveys { Status }
 import ./towns { Leg, Town }
 
-// A due street is inspected on the first pass along it. Any other first pass only connects.
+// A due street has one pass that inspects it, and the first pass along any other street connects.
+// All the other passes are repeats.
 pub type Purpose = inspect | connect | repeat
 pub data Step { leg: Leg, purpose: Purpose }
 
@@ -78,7 +79,7 @@ table purpose_of(was_driven: Bool, status: Status) -> Purpose {
   false | _    => :connect
 }
 
-fn is_round_trip(town: Town, legs: [Leg]) -> Bool {
+pub fn is_round_trip(town: Town, legs: [Leg]) -> Bool {
   claim result == rules.is_round_trip(town, legs)
 
   var at = town.station
@@ -92,6 +93,6 @@ fn is_round_trip(town: Town, legs: [Leg]) -> Bool {
   at == town.station
 }
 
-pub fn Tour.meters_for(self, town: Town, purpose: Purpose) -> Int {
-  town.meters_of(@steps.filter(step => step.purpose == purpose).map(step => step.leg))
+pub fn meters_for(town: Town, steps: [Step], purpose: Purpose) -> Int {
+  town.meters_of(steps.filter(step => step.purpose == purpose).map(step => step.leg))
 }

@@ -16,7 +16,8 @@ test "a listed street is inspected on its first pass only" {
   tour = check([forward(0), forward(1), backward(1), backward(0)]) else panic("that's a tour")
   expect tour.steps.map(step => step.purpose) == [:connect, :inspect, :repeat, :repeat]
   expect tour.meters == 22
-  expect tour.meters_for(triangle(), :inspect) == 10 and tour.meters_for(triangle(), :repeat) == 11
+  expect meters_for(triangle(), tour.steps, :inspect) == 10
+  expect meters_for(triangle(), tour.steps, :repeat) == 11
 }
 
 test "a drive that breaks any rule is refused" {
