@@ -181,3 +181,8 @@ pub fn far_streets(town: Town, budget: Budget) -> Map<Size, Int> {
 
   needs
 }
+
+pub fn with_only_near_listed(take town: Town, budget: Budget) -> Town {
+  for street, _ in far_streets(town, budget) { town.streets[street].is_listed = false }
+  town
+}
