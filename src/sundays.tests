@@ -1,0 +1,71 @@
+import ./districts
+import ./model { Allowance, Junction, Sketch, backward, forward, listed, one_way, town_of, two_way }
+import ./old_module { Pathfinder }
+import ./schedules { Outing }
+import ./slow_cuts
+import ./tours { Step }
+
+const a_day = Budget { minutes: 480, inspect_pace: 30, drive_pace: 3 }
+
+// A schedule whose outings each go this many times around a loop of 1 m, where nothing is due.
+fn laps(counts: [Size]) -> Schedule? {
+  lap = Step { leg: forward(0), purpose: :repeat }
+  outings = counts.map(count => Outing { steps: List.filled(count, lap) })
+  Schedule.of(town_of([two_way(0, 0, 1)]), a_day, [:unlisted], outings)
+}
+
+test "the shorter valid schedule wins, then the one with fewer outings, then the balanced one" {
+  expect choose([], laps([1, 1]), laps([3]))?.winner == :nearest_first
+  expect choose([], laps([3]), laps([1, 1]))?.winner == :balanced
+  expect choose([], laps([2]), laps([1, 1]))?.winner == :nearest_first
+  expect choose([], laps([1, 1]), laps([2]))?.winner == :balanced
+  expect choose([], laps([2]), laps([2]))?.winner == :balanced
+  expect choose([], none, laps([2]))?.winner == :balanced
+  expect choose([], laps([2]), none)?.winner == :nearest_first
+  expect choose([], none, none) is none
+}
+
+fn check_plan(drawn: Town, budget: Budget) {
+  town = slow_cuts.with_few_due(drawn)
+  plan = make(town, budget) else panic("there's no plan")
+  uncut = plans.make(model.with_only_near_listed(town, budget)) else panic("there's no uncut plan")
+  pairs = [(uncut.nearest_first, plan.nearest_first), (uncut.balanced, plan.balanced)]
+  for pair in pairs {
+    (some(tour), some(schedule)) = pair else panic("a tour is invalid")
+    expect schedule.outings.map(outing => slow_cuts.outline(town, outing.steps))
+      == slow_cuts.best(town, budget, tour.steps)
+  }
+}
+
+test "a drawn town's tours are planned without the streets that are too far, and then cut" (
+  sketches: List<Sketch>,
+  station: Junction,
+  allowance: Allowance,
+) {
+  check_plan(model.sketched(sketches, station), allowance.budget())
+}
+
+test "a drawn district's tours are planned and cut in the same way" (
+  allowance: Allowance,
+  seed: u64,
+) {
+  check_plan(districts.draw(4, 4, :tied, 40, seed), allowance.budget())
+}
+
+test "an illegal tour from the C module isn't cut" {
+  town = town_of([listed(one_way(0, 1, 1)), two_way(1, 0, 5)])
+  Pathfinder.nearest_first_tour.answer_next([forward(0), backward(0)])
+  plan = make(town, a_day) else panic("there's no plan")
+  expect plan.nearest_first is none and plan.winner is :balanced
+}
+
+test "an illegal drive from the C module never reaches an outing" {
+  town = town_of([listed(one_way(0, 1, 1)), listed(one_way(0, 1, 1)), two_way(1, 0, 5)])
+  (drives, statuses) = (StationDrives.of(town), surveys.survey(town))
+  tour = Tour.of(town, statuses, [forward(0), forward(2), forward(1), forward(2)])
+  expect cut(town, a_day, drives, statuses, tour)?.meters == 12
+
+  Pathfinder.drive.answer_next(some([]))
+  Pathfinder.drive.answer_next(some([backward(0)]))
+  expect cut(town, a_day, drives, statuses, tour) is none
+}
