@@ -1,22 +1,57 @@
 // What the command prints.
 import printf
 import unicode
+import ./budgets { Budget }
 import ./plans { Plan, Planner }
+import ./schedules { Schedule }
+import ./sundays
 import ./surveys { Obstacle, Status }
-import ./tours { Tour }
-import ./towns { Town }
+import ./tours { Step, Tour }
+import ./towns { Leg, Town }
 import ./turns
 
 pub fn of(town: Town, plan: Plan) -> Text {
-  [turn_list(town, plan.tour), coverage(town, plan.statuses), comparison(town, plan)].join("\n")
+  nearest_first = plan.nearest_first.map(tour => tour_figures(town, tour))
+  balanced = plan.balanced.map(tour => tour_figures(town, tour))
+  [
+    turn_list(town, turns.fork_legs(town), plan.tour.steps),
+    coverage(town, plan.statuses),
+    comparison(distance_columns, nearest_first, balanced, plan.winner),
+  ].join("\n")
 }
 
-fn turn_list(town: Town, tour: Tour) -> Text {
+pub fn of_outings(town: Town, budget: Budget, plan: sundays.Plan) -> Text {
+  nearest_first = plan.nearest_first.map(schedule => schedule_figures(town, schedule))
+  balanced = plan.balanced.map(schedule => schedule_figures(town, schedule))
+  [
+    outing_lists(town, budget, plan.schedule),
+    coverage(town, plan.statuses),
+    comparison(["Outings"] + distance_columns, nearest_first, balanced, plan.winner),
+  ].join("\n")
+}
+
+// Each outing's title and turn list.
+fn outing_lists(town: Town, budget: Budget, schedule: Schedule) -> Text {
+  forks = turns.fork_legs(town)
+  if schedule.outings.is_empty() { return turn_list(town, forks, []) }
+
+  var lists = List<Text>()
+  for index, outing in schedule.outings {
+    name = "Outing {(index + 1).with_commas()} of {schedule.outings.size.with_commas()}"
+    time = "{outing.minutes(town, budget).with_commas()} min"
+    turn_lines = turn_list(town, forks, outing.steps)
+    lists.push("{name}: {distance(outing.meters(town))}, {time}\n{turn_lines}")
+  }
+
+  lists.join("\n")
+}
+
+fn turn_list(town: Town, forks: Set<Leg>, steps: [Step]) -> Text {
   station = printf.replace_control_chars(town.junctions[town.station])
-  if tour.steps.is_empty() { return "There's nothing to inspect, so stay at {station}.\n" }
+  if steps.is_empty() { return "There's nothing to inspect, so stay at {station}.\n" }
 
   var rows = List<List<Text>>()
-  for index, line in turns.directions(town, tour.steps) {
+  for index, line in turns.directions(town, forks, steps) {
     rows.push([
       "{index + 1}.",
       distance(line.meters),
@@ -52,35 +87,55 @@ fn explain(obstacle: Obstacle) -> Text {
   }
 }
 
-fn comparison(town: Town, plan: Plan) -> Text {
+// A valid tour's length, and its cells in the comparison.
+type Figures { meters: Int, cells: List<Text> }
+
+const distance_columns: List<Text> = ["Total", "Inspecting", "Connecting", "Repeated"]
+
+fn tour_figures(town: Town, tour: Tour) -> Figures {
+  Figures { meters: tour.meters, cells: distance_cells(town, tour.meters, tour.steps) }
+}
+
+fn schedule_figures(town: Town, schedule: Schedule) -> Figures {
+  steps = schedule.outings.flat_map(outing => outing.steps)
+  cells = [schedule.outings.size.with_commas()] + distance_cells(town, schedule.meters, steps)
+  Figures { meters: schedule.meters, cells }
+}
+
+fn distance_cells(town: Town, total: Int, steps: [Step]) -> List<Text> {
+  inspecting = tours.meters_for(town, steps, :inspect)
+  repeated = tours.meters_for(town, steps, :repeat)
+  [distance(total), distance(inspecting), distance(total - inspecting), distance(repeated)]
+}
+
+fn comparison(
+  columns: [Text],
+  nearest_first: Figures?,
+  balanced: Figures?,
+  winner: Planner,
+) -> Text {
   rows: List<List<Text>> = [
-    ["Tour", "Total", "Inspecting", "Connecting", "Repeated"],
-    comparison_row(town, :nearest_first, plan.nearest_first),
-    comparison_row(town, :balanced, plan.balanced),
+    ["Tour"] + columns,
+    comparison_row(:nearest_first, nearest_first),
+    comparison_row(:balanced, balanced),
   ]
 
-  "{unicode.format_table(rows, [:left, :right, :right, :right, :right])}{verdict(plan)}\n"
+  alignments = [unicode.Align.left] + List.filled(columns.size, unicode.Align.right)
+  last_line = verdict(winner, nearest_first?.meters, balanced?.meters)
+  "{unicode.format_table(rows, alignments)}{last_line}\n"
 }
 
-fn comparison_row(town: Town, planner: Planner, checked: Tour?) -> List<Text> {
-  tour = checked else return [title(planner), "invalid"]
-  inspecting = tours.meters_for(town, tour.steps, :inspect)
-  repeated = tours.meters_for(town, tour.steps, :repeat)
-  meters = [tour.meters, inspecting, tour.meters - inspecting, repeated]
-  [title(planner)] + meters.map(amount => distance(amount))
+fn comparison_row(planner: Planner, checked: Figures?) -> List<Text> {
+  figures = checked else return [title(planner), "invalid"]
+  [title(planner)] + figures.cells
 }
 
-fn verdict(plan: Plan) -> Text {
-  chosen = "The turn list follows the {title(plan.winner)} tour"
-  rival = match plan.winner {
-    :balanced => plan.nearest_first
-    :nearest_first => plan.balanced
-  }
-
-  other = rival else return "{chosen}. The other broke a rule, which is a bug."
-  saving = other.meters - plan.tour.meters
-  if saving == 0 { return "{chosen}. The other is just as long." }
-  "{chosen}, which is {distance(saving)} shorter."
+fn verdict(winner: Planner, old_meters: Int?, new_meters: Int?) -> Text {
+  chosen = "The turn list follows the {title(winner)} tour"
+  (some(one), some(other)) =
+    (old_meters, new_meters) else return "{chosen}. The other broke a rule, which is a bug."
+  if one == other { return "{chosen}. The other is just as long." }
+  "{chosen}, which is {distance((one - other).abs())} shorter."
 }
 
 table title(planner: Planner) -> Text {

@@ -1,8 +1,8 @@
 import ./districts { Percent, Scale }
 import ./driver
 import ./lookalikes
-import ./model { Junction, Sketch, forward, listed, one_way, town_of, two_way }
-import ./towns { Heading, Leg }
+import ./model { Allowance, Junction, Sketch, forward, listed, one_way, town_of, two_way }
+import ./towns { Heading }
 
 test "the comparison says so when the old tour wins" {
   town = town_of([listed(one_way(0, 1, 1)), two_way(1, 0, 5), two_way(1, 0, 9)])
@@ -10,8 +10,9 @@ test "the comparison says so when the old tour wins" {
   tour = Tour.of(town, statuses, [forward(0), forward(1)]) else panic("that's a tour")
   longer = Tour.of(town, statuses, [forward(0), forward(2)])
   plan = Plan { statuses, nearest_first: tour, balanced: longer, winner: :nearest_first, tour }
-  expect verdict(plan) == "The turn list follows the nearest-first tour, which is 4 m shorter."
-  expect comparison(town, Plan { ..plan, balanced: none }) == """
+  expect of(town, plan).lines().last()
+    == "The turn list follows the nearest-first tour, which is 4 m shorter."
+  expect of(town, Plan { ..plan, balanced: none }).split_text("\n\n").last() == """
     Tour             Total  Inspecting  Connecting  Repeated
     nearest-first      6 m         1 m         5 m       0 m
     balanced       invalid
@@ -20,8 +21,8 @@ test "the comparison says so when the old tour wins" {
     """
 }
 
-fn expect_driver_follows(town: Town, printed: Str, tour: Tour) {
-  expect driver.follow(town, printed) == tour.steps.map(step => driver.Pass {
+fn expect_driver_follows(town: Town, printed: Str, steps: [Step]) {
+  expect driver.follow(town, printed) == steps.map(step => driver.Pass {
     way: driver.way_of(town, step.leg),
     is_inspection: step.purpose is :inspect,
   })
@@ -55,14 +56,17 @@ fn signposted(streets: [Signposted], usual: Heading, other: Heading, station: Ju
 // The lines of a part of the report, without the padding that lines up their columns.
 fn unpadded(part: Str) -> List<Text> { part.lines().map(line => line.words().list().join(" ")) }
 
-fn model_coverage(town: Town) -> List<Text> {
-  due = model.due_streets(town)
+// `too_far` has the minutes that each such street needs.
+fn model_coverage(town: Town, too_far: Map<Size, Int> = Map()) -> List<Text> {
+  due = model.due_streets(town).filter(street => not too_far.has(street))
   from_station = model.distances(town)[town.station]
   var missed = List<Text>()
   for index, street in town.streets {
     if not street.is_listed or due.has(index) { continue }
     ways = model.ways(town, street)
-    reason = if ways.is_empty() {
+    reason = if too_far.get(index) is some(minutes) {
+      "too far for one outing (needs {minutes.with_commas()} min)"
+    } else if ways.is_empty() {
       "too narrow for the truck"
     } else if ways.all(((from, _)) => from_station[from] == model.no_way) {
       "no legal way there"
@@ -86,6 +90,16 @@ fn model_row(town: Town, planner: Str, legs: [Leg]) -> Text {
   "{planner} {amounts.map(meters => "{meters.with_commas()} m").join(" ")}"
 }
 
+// `saving` is how much shorter the balanced tour is.
+fn model_verdict(saving: Int, winner_of_a_tie: Str) -> Text {
+  margin = "which is {saving.abs().with_commas()} m shorter"
+  match saving.sign() {
+    -1 => "The turn list follows the nearest-first tour, {margin}."
+    0 => "The turn list follows the {winner_of_a_tie} tour. The other is just as long."
+    else => "The turn list follows the balanced tour, {margin}."
+  }
+}
+
 // Does what the command asks of a volunteer whose file has lookalikes.
 fn with_lookalikes_renamed(take town: Town) -> Town {
   while lookalikes.find(town.streets) is some((_, later)) {
@@ -107,20 +121,19 @@ fn check_report(drawn: Town) -> Planner {
   printed = of(town, plan)
   parts = printed.split_text("\n\n").list()
   expect parts.size == 3
-  expect_driver_follows(town, parts[0], winner)
-  expect_driver_follows(town, turn_list(town, loser).trim(), loser)
+  expect_driver_follows(town, parts[0], winner.steps)
+  expect_driver_follows(
+    town,
+    turn_list(town, turns.fork_legs(town), loser.steps).trim(),
+    loser.steps,
+  )
   expect unpadded(parts[1]) == model_coverage(town)
 
-  margin = "which is {saving.abs().with_commas()} m shorter"
   expect unpadded(parts[2]) == [
     "Tour Total Inspecting Connecting Repeated",
     model_row(town, "nearest-first", old_legs),
     model_row(town, "balanced", new_legs),
-    match saving.sign() {
-      -1 => "The turn list follows the nearest-first tour, {margin}."
-      0 => "The turn list follows the balanced tour. The other is just as long."
-      else => "The turn list follows the balanced tour, {margin}."
-    },
+    model_verdict(saving, "balanced"),
   ]
 
   plan.winner
@@ -147,4 +160,72 @@ test "a drawn district's report is right, and a driver can follow either tour" (
 test "the turn list follows the winner, in districts where each planner wins" {
   winners = List.filled_by(40, seed => check_report(districts.draw(8, 8, :blocks, 10, u64(seed))))
   expect winners.has(:nearest_first) and winners.has(:balanced)
+}
+
+fn model_title(town: Town, budget: Budget, number: Int, count: Int, steps: [Step]) -> Text {
+  meters = model.meters_of(town, steps.map(step => step.leg))
+  inspections = steps.filter(step => step.purpose is :inspect).map(step => step.leg)
+  inspecting = model.meters_of(town, inspections)
+  minutes = model.time_of(budget, inspecting, meters - inspecting).ceil_div(1000)
+  "Outing {number} of {count}: {meters.with_commas()} m, {minutes.with_commas()} min"
+}
+
+fn all_legs(schedule: Schedule) -> List<Leg> {
+  schedule.outings.flat_map(outing => outing.steps.map(step => step.leg))
+}
+
+// Checks every line of the report on a town's outings.
+fn check_outings_report(drawn: Town, budget: Budget) {
+  town = with_lookalikes_renamed(drawn)
+  plan = sundays.make(town, budget) else panic("there's no plan")
+  (some(first), some(second)) = (plan.nearest_first, plan.balanced) else panic("a tour is invalid")
+  saving = model.meters_of(town, all_legs(first)) - model.meters_of(town, all_legs(second))
+  has_old_fewer = first.outings.size < second.outings.size
+  outings = if saving < 0 or (saving == 0 and has_old_fewer) {
+    first.outings
+  } else {
+    second.outings
+  }
+
+  printed = of_outings(town, budget, plan)
+  parts = printed.split_text("\n\n").list()
+  expect parts.size == max(outings.size, 1) + 2
+  if outings.is_empty() { expect_driver_follows(town, parts[0], []) }
+  for index, outing in outings {
+    (heading, some(lines)) = parts[index].cut('\n') else panic("an outing has no turn list")
+    expect heading == model_title(town, budget, index + 1, outings.size, outing.steps)
+    expect_driver_follows(town, lines, outing.steps)
+  }
+
+  expect unpadded(parts[parts.size - 2]) == model_coverage(town, model.far_streets(town, budget))
+
+  near = model.with_only_near_listed(town, budget)
+  expect unpadded(parts[parts.size - 1]) == [
+    "Tour Outings Total Inspecting Connecting Repeated",
+    model_row(near, "nearest-first {first.outings.size}", all_legs(first)),
+    model_row(near, "balanced {second.outings.size}", all_legs(second)),
+    model_verdict(saving, if has_old_fewer { "nearest-first" } else { "balanced" }),
+  ]
+}
+
+test "a drawn town's outings are reported rightly, and a driver can follow each" (
+  streets: List<Signposted>,
+  usual: Heading,
+  other: Heading,
+  station: Junction,
+  allowance: Allowance,
+) {
+  check_outings_report(signposted(streets, usual, other, station), allowance.budget())
+}
+
+test "a drawn district's outings are reported rightly, and a driver can follow each" (
+  scale: Scale,
+  listed_share: Percent,
+  allowance: Allowance,
+  seed: u64,
+) {
+  // An allowance is for streets of a few meters, so this gives a block the same share of it.
+  drawn = allowance.budget()
+  budget = if scale is :tied { drawn } else { Budget { ..drawn, minutes: 50 * drawn.minutes } }
+  check_outings_report(districts.draw(5, 5, scale, listed_share, seed), budget)
 }

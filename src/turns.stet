@@ -44,9 +44,9 @@ pub fn between(town: Town, arrival: Leg, departure: Leg) -> Turn {
 pub data Direction { action: Text, street: Text, junction: Text, meters: Int, is_inspection: Bool }
 
 // Going straight on along one street is one line, as far as that leaves the driver in no doubt. So
-// a line doesn't hide a fork, or come to its last junction early.
-pub fn directions(town: Town, steps: [Step]) -> List<Direction> {
-  forks = fork_legs(town)
+// a line doesn't hide a fork, or come to its last junction early. `forks` is the town's
+// `fork_legs`, which take too long to find again for each outing.
+pub fn directions(town: Town, forks: Set<Leg>, steps: [Step]) -> List<Direction> {
   var lines = List<Direction>(), passed = Set<Size>()
   for index, step in steps {
     street = town.streets[step.leg.street]
@@ -84,7 +84,7 @@ pub fn directions(town: Town, steps: [Step]) -> List<Direction> {
 // The legs that leave a junction beside another with the same or nearly the same name, and the same
 // heading or none. A narrow street counts, since the driver may not see that it is, but the wrong
 // way along a one-way street doesn't.
-fn fork_legs(town: Town) -> Set<Leg> {
+pub fn fork_legs(town: Town) -> Set<Leg> {
   var exits = Map<Signpost, List<Leg>>()
   for index, street in town.streets {
     name = spellings.loose_key(street.name)

@@ -22,7 +22,7 @@ test "a street that's driven backward has the opposite heading" {
 }
 
 fn lines_of(town: Town, steps: [Step]) -> List<Text> {
-  directions(town, steps).map(line => {
+  directions(town, fork_legs(town), steps).map(line => {
     "{line.action} {line.street} to {line.junction}, {line.meters}, {line.is_inspection}"
   })
 }
