@@ -1,22 +1,32 @@
-// hydrants STREETS --station JUNCTION --truck-width METERS
+// hydrants STREETS --station JUNCTION --truck-width METERS [--minutes M]
 import cli
 import io
 import system
+import ./budgets { Budget, Minutes }
 import ./file_rules
 import ./plans
 import ./report
 import ./street_file
+import ./sundays
 import ./towns { Town, Width }
 
 // Plans a drive from the station along every street that's due for hydrant checks.
 data Options {
   streets: cli.File,  // a CSV file: street, from, to, meters, one_way, max_width, inspect, heading
-  station: Text,      // the junction where the drive starts and ends
+  station: Text,  // the junction where the drive starts and ends
   truck_width: Text,  // such as 2.5
+  minutes: Minutes?,  // split the drive into outings that take at most this long
+  inspect_pace: Minutes?,  // minutes per km while inspecting, 30 unless given
+  drive_pace: Minutes?,  // minutes per km while just driving, 3 unless given
 }
 
 Options is cli.Cli {
-  streets as "STREETS", station as "--station JUNCTION", truck_width as "--truck-width METERS"
+  streets as "STREETS",
+  station as "--station JUNCTION",
+  truck_width as "--truck-width METERS",
+  minutes as "--minutes M",
+  inspect_pace as "--inspect-pace PACE",
+  drive_pace as "--drive-pace PACE"
 }
 
 type Failure = bad_input(messages: List<Text>) | no_valid_tour
@@ -38,7 +48,10 @@ claim before plans.make(town) {
 }
 
 claim before Console.print(text) {
-  any plans.make(town) returned some(plan) { text == report.of(town, plan).trim_suffix("\n") }
+  (any plans.make(town) returned some(plan) { text == report.of(town, plan).trim_suffix("\n") })
+    or any sundays.make(town, budget) returned some(plan) {
+      text == report.of_outings(town, budget, plan).trim_suffix("\n")
+    }
 }
 
 // These two print help.
@@ -51,14 +64,41 @@ fn read_town(file: cli.File, station: Str, truck_width: Width) -> Town {
   }
 }
 
+// Returns none if the drive isn't to be split.
+fn read_budget(options: Options) -> Budget? {
+  minutes = options.minutes else {
+    var messages = List<Text>()
+    if options.inspect_pace is not none { messages.push("--inspect-pace needs --minutes") }
+    if options.drive_pace is not none { messages.push("--drive-pace needs --minutes") }
+    if not messages.is_empty() { fail Failure.bad_input(messages) }
+    return none
+  }
+
+  (inspect_pace, drive_pace) = (options.inspect_pace else 30, options.drive_pace else 3)
+  if inspect_pace < drive_pace {
+    (inspecting, driving) = (inspect_pace.with_commas(), drive_pace.with_commas())
+    fail Failure.bad_input([
+      "--inspect-pace ({inspecting}) can't be below --drive-pace ({driving})",
+    ])
+  }
+
+  Budget { minutes, inspect_pace, drive_pace }
+}
+
 fn run(options: Options) {
   claim succeeds == Console.print called
 
   truck_width = street_file.parse_width(options.truck_width)
     else fail Failure.bad_input(["--truck-width must be meters, such as 2.45"])
+  limit = read_budget(options)
   town = read_town(options.streets, options.station, truck_width)
-  plan = plans.make(town) else fail Failure.no_valid_tour
-  Console.print(report.of(town, plan).trim_suffix("\n"))
+  if limit is some(budget) {
+    plan = sundays.make(town, budget) else fail Failure.no_valid_tour
+    Console.print(report.of_outings(town, budget, plan).trim_suffix("\n"))
+  } else {
+    plan = plans.make(town) else fail Failure.no_valid_tour
+    Console.print(report.of(town, plan).trim_suffix("\n"))
+  }
 }
 
 fn main() -> u8 {
