@@ -1,8 +1,11 @@
 #!/usr/bin/env python3
 """Runs the built program on grid cities, and follows each printed turn list as a driver would.
+It runs the large city with --minutes too.
 
 An argument sets how many junctions there are on each side of the large city.
 """
+import heapq
+import math
 import os
 import random
 import re
@@ -36,7 +39,7 @@ def make_city(side, listed_share, seed):
                              rng.random() < listed_share)
 
 
-def run_program(streets):
+def run_program(streets, *options):
     compass = {step: name[0] for name, step in HEADINGS.items()}
     answer = {True: "yes", False: "no"}
     with open("city.csv", "w") as file:
@@ -45,7 +48,7 @@ def run_program(streets):
             heading = compass[s.end[0] - s.start[0], s.end[1] - s.start[1]]
             print(s.name, label(s.start), label(s.end), s.meters, answer[s.is_one_way],
                   "2.4" if s.is_narrow else "", answer[s.is_listed], heading, sep=",", file=file)
-    arguments = ["city.csv", "--station", label(STATION), "--truck-width", "2.5"]
+    arguments = ["city.csv", "--station", label(STATION), "--truck-width", "2.5", *options]
     return subprocess.check_output([os.environ["PROGRAM"], *arguments], text=True)
 
 
@@ -82,9 +85,25 @@ def follow(turn_list, legal):
     return passes
 
 
-def check(streets):
+def legal_ways(streets):
     legal = {(s.start, s.end): s for s in streets if not s.is_narrow}
-    legal |= {(s.end, s.start): s for s in legal.values() if not s.is_one_way}
+    return legal | {(s.end, s.start): s for s in legal.values() if not s.is_one_way}
+
+
+def comparison_rows(comparison):
+    return ([int(number.replace(",", "")) for number in re.findall(r"[\d,]+", line)]
+            for line in comparison.splitlines()[1:3])
+
+
+def figures(passes):
+    total = sum(street.meters for street, _ in passes)
+    inspecting = sum(street.meters for street, is_inspected in passes if is_inspected)
+    distinct = sum(street.meters for street in {street for street, _ in passes})
+    return [total, inspecting, total - inspecting, total - distinct]
+
+
+def check(streets):
+    legal = legal_ways(streets)
     in_reach = reached(legal) & reached((end, start) for start, end in legal)
     listed = {s for s in streets if s.is_listed}
     due = {s for s in listed if not s.is_narrow and {s.start, s.end} <= in_reach}
@@ -98,15 +117,76 @@ def check(streets):
     assert sorted(named) == sorted(
         f"{s.name}, from {label(s.start)} to {label(s.end)}" for s in listed - due)
 
-    old, new = ([int(number.replace(",", "")) for number in re.findall(r"[\d,]+", line)]
-                for line in comparison.splitlines()[1:3])
+    old, new = comparison_rows(comparison)
     winner, row = ("nearest-first", old) if old[0] < new[0] else ("balanced", new)
     assert f"follows the {winner} tour" in comparison
-    total = sum(street.meters for street, _ in passes)
-    inspecting = sum(street.meters for street in due)
-    distinct = sum(street.meters for street in {street for street, _ in passes})
-    assert row == [total, inspecting, total - inspecting, total - distinct]
+    assert row == figures(passes)
     return Outcome(report, winner, old[2], new[2])
+
+
+def distances(legal):
+    """The length of the shortest drive from the station to each junction that has one."""
+    meters, queue = {}, [(0, STATION)]
+    while queue:
+        driven, at = heapq.heappop(queue)
+        if at in meters:
+            continue
+        meters[at] = driven
+        for dx, dy in HEADINGS.values():
+            ahead = (at[0] + dx, at[1] + dy)
+            if (at, ahead) in legal:
+                heapq.heappush(queue, (driven + legal[at, ahead].meters, ahead))
+    return meters
+
+
+def minutes_alone(legal, inspect_pace, drive_pace):
+    """The time of the quickest round trip that inspects each reachable listed street."""
+    out = distances(legal)
+    home = distances({(end, start): s for (start, end), s in legal.items()})
+    needs = {}
+    for (start, end), s in legal.items():
+        if s.is_listed and start in out and end in home:
+            driving = out[start] + home[end]
+            time = math.ceil((s.meters * inspect_pace + driving * drive_pace) / 1000)
+            needs[s] = min(time, needs.get(s, time))
+    return needs
+
+
+def check_outings(streets, minutes, inspect_pace, drive_pace):
+    """Returns how many outings there are, and how many streets are too far."""
+    legal = legal_ways(streets)
+    needs = minutes_alone(legal, inspect_pace, drive_pace)
+    due = {s for s in needs if needs[s] <= minutes}
+
+    report = run_program(streets, f"--minutes={minutes}", f"--inspect-pace={inspect_pace}",
+                         f"--drive-pace={drive_pace}")
+    *outings, coverage, comparison = report.split("\n\n")
+    passes = []
+    for number, outing in enumerate(outings, 1):
+        title, turn_list = outing.split("\n", 1)
+        own = follow(turn_list, legal)
+        meters, inspecting, driving, _ = figures(own)
+        time = inspecting * inspect_pace + driving * drive_pace
+        assert time <= 1000 * minutes, title
+        assert title == (f"Outing {number:,} of {len(outings):,}: "
+                         f"{meters:,} m, {math.ceil(time / 1000):,} min")
+        passes += own
+    assert sorted(street for street, is_inspected in passes if is_inspected) == sorted(due)
+
+    summary, *named = (re.split("  +", line) for line in coverage.splitlines())
+    missed = [s for s in streets if s.is_listed and s not in due]
+    assert summary[0].startswith(f"Inspects {len(due):,} of {len(due) + len(missed):,} ")
+    for s, (name, reason) in zip(missed, named, strict=True):
+        assert name == f"{s.name}, from {label(s.start)} to {label(s.end)}"
+        if s in needs:
+            assert reason == f"too far for one outing (needs {needs[s]:,} min)"
+
+    old, new = comparison_rows(comparison)
+    does_old_win = (old[1], old[0]) < (new[1], new[0])
+    winner, row = ("nearest-first", old) if does_old_win else ("balanced", new)
+    assert f"follows the {winner} tour" in comparison
+    assert row == [len(outings), *figures(passes)]
+    return len(outings), len(needs) - len(due)
 
 
 winners = set()
@@ -121,3 +201,10 @@ city = check(list(make_city(SIDE, 0.4, 1)))
 assert city.winner == "balanced"
 assert city.new_connecting < 0.75 * city.old_connecting, "it should save a quarter of that distance"
 print(city.report.split("\n\n")[-1], end="")
+
+# Sundays of four hours, and then inspections so slow that no outing has room for a second street.
+outings, too_far = check_outings(list(make_city(SIDE, 0.4, 1)), 240, 30, 3)
+assert outings > 1
+outings, too_far = check_outings(list(make_city(SIDE, 1, 2)), 1_500, 10_000, 3)
+assert outings > SIDE**2 and too_far > 0
+print(f"{outings:,} outings, and {too_far:,} streets that are too far")
