@@ -1,4 +1,5 @@
 // How long an outing takes, and how long it may.
+import ./rules
 
 pub type Minutes = Int where 1 <= it <= 100_000, "has to be a whole number from 1 to 100,000"
 
@@ -9,6 +10,8 @@ pub data Budget { minutes: Minutes, inspect_pace: Minutes, drive_pace: Minutes }
 
 // The time for so many meters of each job, rounded up.
 pub fn Budget.minutes_for(self, inspecting: Int, driving: Int) -> Int {
+  claim (result <= @minutes) == rules.is_in_time(self, inspecting, driving)
+
   thousandths = i128(inspecting) * @inspect_pace + i128(driving) * @drive_pace
   Int((thousandths + 999).floor_div(1000))
 }

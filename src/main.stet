@@ -43,15 +43,31 @@ claim before street_file.parse(bytes, station, truck_width) {
   }
 }
 
+// With --minutes, it's `sundays.make` that gets the town, and says what the tours are planned for.
 claim before plans.make(town) {
-  any street_file.parse(_, _, _) returned parsed { parsed == town }
+  (any cli.read<Options>(_, _, _, _, _) returned options { options.minutes is not none })
+    or any street_file.parse(_, _, _) returned parsed { parsed == town }
+}
+
+claim before sundays.make(town, budget) {
+  (any street_file.parse(_, _, _) returned parsed { parsed == town })
+    and any cli.read<Options>(_, _, _, _, _) returned options {
+      options.minutes == budget.minutes
+        and budget.inspect_pace == (options.inspect_pace else 30)
+        and budget.drive_pace == (options.drive_pace else 3)
+    }
 }
 
 claim before Console.print(text) {
-  (any plans.make(town) returned some(plan) { text == report.of(town, plan).trim_suffix("\n") })
-    or any sundays.make(town, budget) returned some(plan) {
-      text == report.of_outings(town, budget, plan).trim_suffix("\n")
+  any cli.read<Options>(_, _, _, _, _) returned options {
+    if options.minutes is none {
+      any plans.make(town) returned some(plan) { text == report.of(town, plan).trim_suffix("\n") }
+    } else {
+      any sundays.make(town, budget) returned some(plan) {
+        text == report.of_outings(town, budget, plan).trim_suffix("\n")
+      }
     }
+  }
 }
 
 // These two print help.
@@ -103,6 +119,7 @@ fn run(options: Options) {
 
 fn main() -> u8 {
   claim Console.print.calls.size <= 1
+  claim cli.read<Options>.calls.size == 1
 
   options = cli.read<Options>("hydrants") catch e { return cli.report(e) }
   run(options) catch failure {

@@ -1,5 +1,6 @@
 // The rules of the road, as the claims state them. They share nothing with the code that they
 // judge.
+import ./budgets { Budget }
 import ./towns { Leg, Town }
 
 // Whether a leg is on a real street, which is wide enough and may be driven in that direction.
@@ -45,10 +46,13 @@ pub spec fn destination(town: Town, leg: Leg) -> Int {
   if leg.is_reversed { street.from } else { street.to }
 }
 
-pub spec fn length(town: Town, legs: [Leg]) -> Int {
-  legs.sum(leg => if leg.street < town.streets.size {
-    Int(town.streets[leg.street].meters)
-  } else {
-    0
-  })
+pub spec fn length(town: Town, legs: [Leg]) -> Int { legs.sum(leg => leg_length(town, leg)) }
+
+pub spec fn leg_length(town: Town, leg: Leg) -> Int {
+  if leg.street < town.streets.size { Int(town.streets[leg.street].meters) } else { 0 }
+}
+
+// Whether the exact time for so many meters of each job is within the budget.
+pub spec fn is_in_time(budget: Budget, inspecting: Int, driving: Int) -> Bool {
+  inspecting * budget.inspect_pace + driving * budget.drive_pace <= 1000 * budget.minutes
 }

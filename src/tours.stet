@@ -24,6 +24,10 @@ pub spec fn inspection_count(steps: [Step], street: Int) -> Int {
   steps.count(step => step.leg.street == street and step.purpose is :inspect)
 }
 
+pub spec fn length_for(town: Town, steps: [Step], purpose: Purpose) -> Int {
+  rules.length(town, legs_of(steps.filter(step => step.purpose == purpose)))
+}
+
 // Whether just the later passes along a street are repeats, so that only the first can inspect it.
 pub spec fn are_first_passes_marked(steps: [Step]) -> Bool {
   every i, step in steps {
@@ -94,5 +98,7 @@ pub fn is_round_trip(town: Town, legs: [Leg]) -> Bool {
 }
 
 pub fn meters_for(town: Town, steps: [Step], purpose: Purpose) -> Int {
+  claim result == length_for(town, steps, purpose)
+
   town.meters_of(steps.filter(step => step.purpose == purpose).map(step => step.leg))
 }
