@@ -1,11 +1,24 @@
 // Finds the listed streets that don't fit even in an outing of their own.
 import ./budgets { Budget }
+import ./rules
 import ./station_drives { StationDrives }
 import ./surveys { Status }
 import ./towns { Leg, Town }
 
 // Returns the status of each of the town's streets. One that's too far isn't due.
 pub fn survey(town: Town, budget: Budget, drives: StationDrives) -> List<Status> {
+  proved require drives.are_unbeaten(town)
+
+  claim result.size == town.streets.size
+  claim every i in 0..result.size { (result[i] is :unlisted) == not town.streets[i].is_listed }
+
+  // A street is given up only if no legal round trip at all could inspect it in time.
+  claim every trip: List<Leg> {
+    every index, leg in trip {
+      if rules.fits_alone(town, budget, trip, index) { result[leg.street] is not :unreachable(_) }
+    }
+  }
+
   var statuses = surveys.survey(town)
   for street, edit status in statuses {
     if status is not :due { continue }

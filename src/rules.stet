@@ -35,6 +35,13 @@ pub spec fn is_tour(town: Town, legs: [Leg]) -> Bool {
   }
 }
 
+// Whether this is a legal round trip along one of its legs, which fits if it inspects just that.
+pub spec fn fits_alone(town: Town, budget: Budget, trip: [Leg], index: Int) -> Bool {
+  if not (0 <= index < trip.size and is_round_trip(town, trip)) { return false }
+  inspecting = leg_length(town, trip[index])
+  is_in_time(budget, inspecting, length(town, trip) - inspecting)
+}
+
 // These two are -1, which is no junction, for a street that doesn't exist.
 pub spec fn origin(town: Town, leg: Leg) -> Int {
   street = town.streets.get(leg.street) else return -1
