@@ -37,6 +37,13 @@ pub spec fn is_allowed(town: Town, budget: Budget, outing: Outing) -> Bool {
     and rules.is_in_time(budget, inspecting, rules.length(town, legs) - inspecting)
 }
 
+// So a street that doesn't fit alone is in no outing that's allowed.
+pub proof fn each_inspection_fits_alone(town: Town, budget: Budget, outing: Outing, index: Size) {
+  require is_allowed(town, budget, outing)
+  require index < outing.steps.size and outing.steps[index].purpose is :inspect
+  claim rules.fits_alone(town, budget, tours.legs_of(outing.steps), index)
+}
+
 pub spec fn inspection_count(outings: [Outing], street: Int) -> Int {
   outings.sum(outing => tours.inspection_count(outing.steps, street))
 }

@@ -2,12 +2,13 @@
 import ./budgets { Budget }
 import ./far_streets
 import ./plans { Planner }
+import ./rules
 import ./schedules { Schedule }
 import ./split_tour
 import ./station_drives { StationDrives }
 import ./surveys { Status }
 import ./tours { Tour }
-import ./towns { Town }
+import ./towns { Leg, Street, Town }
 
 // A planner's schedule is none if its tour broke a rule, either before it was cut or after.
 pub data Plan {
@@ -20,6 +21,64 @@ pub data Plan {
 
 // Returns none if neither tour gives a valid schedule, which takes a bug.
 pub fn make(town: Town, budget: Budget) -> Plan? {
+  // Every outing is a legal drive from the station and back, and none takes too long.
+  claim if result is some(plan) {
+    plan.schedule.outings.all(outing => schedules.is_allowed(town, budget, outing))
+  }
+
+  // No listed street is missed, or inspected twice, if any legal round trip could inspect it in
+  // time.
+  claim if result is some(plan) {
+    every trip: List<Leg> {
+      every index, leg in trip {
+        if rules.fits_alone(town, budget, trip, index) and town.streets[leg.street].is_listed {
+          schedules.inspection_count(plan.schedule.outings, leg.street) == 1
+        }
+      }
+    }
+  }
+
+  // Each listed street is either inspected once or marked as out of reach, and no other is either.
+  claim if result is some(plan) {
+    plan.statuses.size == town.streets.size and every street in 0..town.streets.size {
+      marks = if plan.statuses[street] is :unreachable(_) { 1 } else { 0 }
+      schedules.inspection_count(plan.schedule.outings, street) + marks
+        == if town.streets[street].is_listed { 1 } else { 0 }
+    }
+  }
+
+  // The tours are planned once, for this town with only the streets that fit listed.
+  claim plans.make.calls.size == 1
+  claim before plans.make(planned) {
+    any far_streets.survey(_, _, _) returned statuses { lists_only_due(town, statuses, planned) }
+  }
+
+  // Each valid tour is cut, and the plan compares just what came of that.
+  claim before cut(in_town, within, _, checklist, _) {
+    in_town == town
+      and within == budget
+      and any far_streets.survey(_, _, _) returned statuses { statuses == checklist }
+  }
+
+  claim any plans.make(_) returned uncut {
+    if uncut is some(whole) {
+      any cut(_, _, _, _, old_tour) returned nearest_first {
+        old_tour == whole.nearest_first and any cut(_, _, _, _, new_tour) returned balanced {
+          new_tour == whole.balanced and is_choice(nearest_first, balanced, result)
+        }
+      }
+    } else {
+      result is none
+    }
+  }
+
+  // The volunteers never drive further than they would have on a cut tour that keeps the rules.
+  claim every split_tour.outings(_, _, _, _) returned outings {
+    if result is some(plan) and schedules.is_valid(town, budget, plan.statuses, outings) {
+      schedules.length(town, plan.schedule.outings) <= schedules.length(town, outings)
+    }
+  }
+
   drives = StationDrives.of(town)
   statuses = far_streets.survey(town, budget, drives)
   uncut = try plans.make(with_only_due_listed(town, statuses))
@@ -29,6 +88,10 @@ pub fn make(town: Town, budget: Budget) -> Plan? {
 }
 
 fn with_only_due_listed(take town: Town, statuses: [Status]) -> Town {
+  require statuses.size == town.streets.size
+
+  claim lists_only_due(old town, statuses, result)
+
   for street, status in statuses { town.streets[street].is_listed = status is :due }
   town
 }
@@ -40,11 +103,27 @@ fn cut(
   statuses: [Status],
   tour: Tour?,
 ) -> Schedule? {
+  claim split_tour.outings.calls.size == if tour is none { 0 } else { 1 }
+  claim before split_tour.outings(in_town, within, _, whole) {
+    in_town == town and within == budget and tour == whole
+  }
+
+  claim if tour is none { result is none }
+  claim every split_tour.outings(_, _, _, _) returned outings {
+    if result is some(schedule) {
+      schedule.outings == outings and schedule.meters == schedules.length(town, outings)
+    } else {
+      not schedules.is_valid(town, budget, statuses, outings)
+    }
+  }
+
   Schedule.of(town, budget, statuses, split_tour.outings(town, budget, drives, try tour))
 }
 
 // Chooses the shorter valid schedule. A tie goes to fewer outings, and then to the balanced one.
 fn choose(statuses: [Status], nearest_first: Schedule?, balanced: Schedule?) -> Plan? {
+  claim is_choice(nearest_first, balanced, result)
+
   if balanced is some(schedule) and not (nearest_first is some(rival) and beats(rival, schedule)) {
     return Plan { statuses, nearest_first, balanced, winner: :balanced, schedule }
   }
@@ -54,4 +133,30 @@ fn choose(statuses: [Status], nearest_first: Schedule?, balanced: Schedule?) -> 
 
 fn beats(a: Schedule, b: Schedule) -> Bool {
   (a.meters, a.outings.size) < (b.meters, b.outings.size)
+}
+
+// Whether `planned` is the same town, but lists just the streets that are due.
+spec fn lists_only_due(town: Town, statuses: [Status], planned: Town) -> Bool {
+  planned.junctions == town.junctions
+    and planned.station == town.station
+    and planned.truck_width == town.truck_width
+    and planned.streets.size == town.streets.size == statuses.size
+    and every i, street in town.streets {
+      planned.streets[i] == Street { ..street, is_listed: statuses[i] is :due }
+    }
+}
+
+// Whether a plan files each schedule under its own planner, and follows the better valid one.
+spec fn is_choice(nearest_first: Schedule?, balanced: Schedule?, choice: Plan?) -> Bool {
+  plan = choice else return nearest_first is none and balanced is none
+  does_old_win = match (nearest_first, balanced) {
+    (some(first), some(second)) if first.meters != second.meters => first.meters < second.meters
+    (some(first), some(second)) => first.outings.size < second.outings.size
+    else => balanced is none
+  }
+
+  plan.nearest_first == nearest_first
+    and plan.balanced == balanced
+    and (plan.winner is :nearest_first) == does_old_win
+    and plan.schedule == if does_old_win { nearest_first } else { balanced }
 }
