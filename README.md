@@ -41,6 +41,43 @@ It exits with 0 once it has a plan, even if some streets are out of reach, with 
 1 if neither tour passes the checks, and with 101 if it crashes or can't write the report. A town of
 7,000 streets takes about 4 seconds, and a grid of 70,000 about a minute and a half.
 
+## Splitting the drive into Sundays
+`--minutes M` cuts the drive into *outings* from the station and back, which take at most M minutes
+each. `--inspect-pace` and `--drive-pace` time the INSPECT and drive passes, in minutes per km, and
+are 30 and 3 unless given. All three are whole numbers from 1 to 100,000. A pace needs `--minutes`,
+and the inspect pace can't be below the drive pace. Printed times are rounded up.
+
+    $ tmp/main examples/village.csv --station Cuartel --truck-width 2.5 --minutes 18
+    Outing 1 of 2: 640 m, 11 min
+    Start at Cuartel.
+    1.  230 m  INSPECT  Head east on Prat to Mercado
+    2.  110 m  drive    Turn around onto Prat to Plaza
+    3.   90 m  INSPECT  Turn left onto Los Aromos to Cancha
+    4.   90 m  drive    Turn around onto Los Aromos to Plaza
+    5.  120 m  drive    Turn left onto Prat to Cuartel
+    Finish at Cuartel.
+
+    Outing 2 of 2: 1,140 m, 16 min
+    ...
+
+    Tour           Outings    Total  Inspecting  Connecting  Repeated
+    nearest-first        2  2,060 m       770 m     1,290 m   1,010 m
+    balanced             2  1,780 m       770 m     1,010 m     750 m
+    The turn list follows the balanced tour, which is 280 m shorter.
+
+A listed street that doesn't fit even in an outing of its own is named among those out of reach, as
+`too far for one outing (needs 34 min)`. Both tours are planned without those. Each is then cut into
+the fewest outings, with the least distance for that number, and the shorter of the two is chosen.
+**The cuts are the best for each tour's order of inspections. Another order might need fewer
+outings.**
+
+The comparison is for all the outings together, so Repeated is the total, less one pass along each
+street that any of them uses.
+
+Splitting adds a second or two at most to a grid of 7,000 or 70,000 streets. Its time and memory
+grow with all the passes of all the outings, so a one-way ring of 7,000 streets that has to be
+driven once for each of them takes 13 seconds and 3 GB.
+
 ## The street file
 It's a UTF-8 CSV file, with commas or semicolons. Each row is one *street*, which means the stretch
 between two junctions, so a long avenue has many rows. Include the streets that aren't due, since the
@@ -83,7 +120,7 @@ These hold for every run that prints a report. They don't say that a run gets th
 - Each row that isn't empty becomes one street, with the name, ends, length, direction, width limit
   and listing that are written in it. Only a blank max_width lets any truck through.
 - Streets meet exactly where their ends have the same name, apart from case and outer spaces.
-- The station and the truck's width are those on the command line.
+- The station, the truck's width, the minutes and the paces are those on the command line.
 - No two junctions have nearly the same name (src/spellings.stet).
 - No two streets with the same or nearly the same name lead from one junction to the same next one,
   unless their headings there are both given and differ (src/lookalikes.stet).
@@ -96,7 +133,8 @@ cell, a number and the same name are. It leaves out reading the headings.
 
 **The chosen tour keeps the rules** (src/rules.stet). Nothing is proved about the C module or the
 balanced planner. Instead, each tour is checked on every run, and the check is proved to accept
-exactly the valid ones. So whatever the planners propose, the chosen tour:
+exactly the valid ones. So whatever the planners propose, the tour that's chosen without
+`--minutes`:
 - starts and ends at the station, with no gaps
 - never goes the wrong way along a one-way street, or into one that's too narrow
 - inspects a listed street exactly once, on its first pass, if any legal round trip goes along it,
@@ -107,6 +145,18 @@ exactly the valid ones. So whatever the planners propose, the chosen tour:
 The two tours that are compared are exactly what they proposed, each under its own planner and with
 its true length. The shorter valid one is chosen, and the balanced one wins a tie. The plan is
 refused only if both fail the check.
+
+**The outings keep the rules** (src/sundays.stet). Nothing is proved about the cutting either. Each
+cut tour is checked on every run, and that check too is proved to accept exactly the valid ones.
+- Every outing is a legal drive from the station and back, and its exact time is at most
+  `--minutes`.
+- A listed street is inspected exactly once over all the outings if any legal round trip could
+  inspect it alone in that time. Each other listed street is marked as out of reach, and no unlisted
+  one is inspected. The search for the distances from the station and back is itself checked on
+  every run.
+- Both tours are planned with the streets that are out of reach unlisted, and each valid one is cut.
+  Of the valid results the shorter is chosen, then the one with fewer outings, then the balanced
+  one.
 
 **The command prints that plan's report,** once, and nothing else on standard output but its help.
 The proofs stop there, so what the report says is only tested.
@@ -129,7 +179,11 @@ grids with diagonals, loops, doubled streets, blank headings and lengths at the 
   speed, are only measured by hand.
 - The turn list. A model driver reads it, and has to make exactly the tour's passes without
   guessing or seeing lengths, whichever tour wins. test/city.py follows the built program too,
-  through up to 7,000 streets.
-- The names and reasons of the streets that are out of reach, and the comparison's figures.
+  through up to 7,000 streets, with and without `--minutes`.
+- That the outings keep each tour's order and directions, that their drives are the shortest, and
+  that the cuts are the best. They're compared with every way to cut up to nine inspections.
+- The names and reasons of the streets that are out of reach, the time that a far one needs, the
+  outings' titles, and the comparison's figures.
+- Which times and paces are refused.
 - That the same file gives the same tour.
 - The exit codes 0, 1 and 2.
