@@ -1,13 +1,16 @@
 # Notes
 
 ## Open questions
-None.
+- Should a listed street that's closed be named? The ticket for `--closed` plans "as if the closed
+  rows weren't in the file", which would drop it from the report, but SPEC.md and rule 2 have every
+  listed street inspected or named. For now it's counted as listed, and named under "Out of reach"
+  with the reason `closed`.
 
 ## Rules that must always hold
 1. Every listed street that the truck can reach, and come back from, is inspected exactly once.
    With `--minutes`, that's every listed street that fits in an outing of its own, over all the
    outings.
-2. Every other listed street is named, so that none is forgotten.
+2. Every other listed street is named, even a closed one, so that none is forgotten.
 3. The drive, or each outing, starts and ends at the station, and each street begins where the last
    one ended.
 4. The truck is never sent the wrong way along a one-way street, or into one that's too narrow.
@@ -20,6 +23,8 @@ None.
    or by nearly the same names.
 10. Looking for those two slips never costs any other file its plan, or changes it.
 11. No outing takes longer than `--minutes`, by its exact time.
+12. The truck is never sent along a closed street.
+13. Without `--closed`, no street is closed, and the town is planned for just as it was read.
 
 ## Other rules
 - The comparison gives both Connecting and Repeated. The tour is chosen by its total.
@@ -40,6 +45,9 @@ None.
 - The outings' numbers, distances and times have commas for thousands. The numbers of a turn list's
   lines don't, and nor may those on the command line.
 - The same file and options always give the same tour.
+- With `--closed`, both tours are the very ones that the file would give without the closed rows,
+  ties included. A junction is still printed in its first spelling, even if that's in a closed row.
+- A listed street that's closed is reported as `closed`, even if it's also too narrow or cut off.
 - A truck that's exactly as wide as a street's limit may use it.
 - A width has at most two decimal places, after a point or a comma. Further zeros are ignored.
 - A length is from 1 to 4,294,967,295 meters.
@@ -51,7 +59,8 @@ None.
 - Each further spelling of a junction is reported once, beside the first spelling, in the order that
   they first appear, with `from` before `to`. Of the doubled streets, only the first is reported.
 - A refusal names one kind of problem. Options come first, then unreadable rows and cells, then
-  spellings, then doubled streets, then an unknown station.
+  spellings, then doubled streets, then an unknown station, then the first `--closed` that matches
+  no row. Closed rows are checked like any others.
 - Sí and si mean yes, and the headings O, SO and NO mean W, SW and NW.
 - A blank one_way or inspect is refused. Empty rows and unknown columns are ignored, but two
   columns with the same name are refused.
