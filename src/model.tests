@@ -6,12 +6,13 @@ pub const junction_count = 6
 pub type Junction = Int where 0 <= it < junction_count
 type ShortLength = Int where 1 <= it <= 20
 
-// Most of a sketch's streets fit the truck, some with no room to spare.
+// Most of a sketch's streets are open and fit the truck, some with no room to spare.
 table Room | max_width: Width? {
   open     | none
   wide     | 2.51
   exact    | 2.50
   narrow   | 2.49
+  closed   | none
 }
 
 pub data Sketch {
@@ -36,6 +37,7 @@ pub fn sketched(sketches: [Sketch], station: Junction) -> Town {
     is_one_way: sketch.is_one_way,
     max_width: sketch.room.max_width,
     is_listed: sketch.is_listed,
+    is_closed: sketch.room is :closed,
   })
 
   Town { ..town_of(streets), station }
@@ -51,11 +53,13 @@ pub fn one_way(from: Size, to: Size, meters: u32) -> Street {
 
 pub fn listed(street: Street) -> Street { Street { ..street, is_listed: true } }
 pub fn narrow(street: Street) -> Street { Street { ..street, max_width: 2.49 } }
+pub fn closed(street: Street) -> Street { Street { ..street, is_closed: true } }
 pub fn forward(street: Size) -> Leg { Leg { street } }
 pub fn backward(street: Size) -> Leg { Leg { street, is_reversed: true } }
 
 // The (start, end) of each way in which the truck may drive a street. The forward one is first.
 pub fn ways(town: Town, street: Street) -> List<(Size, Size)> {
+  if street.is_closed { return [] }
   if street.max_width is some(limit) and limit < town.truck_width { return [] }
   if street.is_one_way { return [(street.from, street.to)] }
   [(street.from, street.to), (street.to, street.from)]

@@ -5,6 +5,12 @@
 #include "pathfinder.h"
 #include "stet.h"
 
+// The pathfinder knows nothing of closed streets, so it's told that they have no room at all.
+static int64_t max_width_cm(Street street) {
+  if (street.is_closed) return 0;
+  return street.max_width.is_some ? street.max_width.value.units : PF_ANY_WIDTH;
+}
+
 static Pathfinder *old_module_Pathfinder_open(Town town) {
   pf_street *streets = stet_allocate(town.streets.size * sizeof *streets);
   for (size_t i = 0; i < town.streets.size; i++) {
@@ -14,7 +20,7 @@ static Pathfinder *old_module_Pathfinder_open(Town town) {
         .to = street.to,
         .meters = street.meters,
         .is_one_way = street.is_one_way,
-        .max_width_cm = street.max_width.is_some ? street.max_width.value.units : PF_ANY_WIDTH,
+        .max_width_cm = max_width_cm(street),
         .is_listed = street.is_listed,
     };
   }

@@ -1,4 +1,4 @@
-import ./model { Junction, Sketch, backward, forward, listed, one_way, town_of, two_way }
+import ./model { Junction, Sketch, backward, closed, forward, listed, one_way, town_of, two_way }
 
 test "the shorter valid tour wins" {
   town = town_of([listed(one_way(0, 1, 1)), two_way(1, 0, 5), two_way(1, 0, 9)])
@@ -34,5 +34,13 @@ test "a short but illegal tour from the C module is never driven" {
   Pathfinder.nearest_first_tour.answer_next([forward(0), backward(0)])
   plan = make(town) else panic("there's no plan")
   expect plan.nearest_first is none and plan.winner is :balanced
+  expect plan.tour.steps.map(step => step.leg) == [forward(0), forward(1)]
+}
+
+test "a tour from the C module that takes a closed street is never driven" {
+  town = town_of([listed(one_way(0, 1, 1)), two_way(1, 0, 5), closed(two_way(1, 0, 1))])
+  Pathfinder.nearest_first_tour.answer_next([forward(0), forward(2)])
+  plan = make(town) else panic("there's no plan")
+  expect plan.nearest_first is none
   expect plan.tour.steps.map(step => step.leg) == [forward(0), forward(1)]
 }

@@ -80,6 +80,7 @@ fn coverage(town: Town, statuses: [Status]) -> Text {
 
 fn explain(obstacle: Obstacle) -> Text {
   match obstacle {
+    :closed => "closed"
     :too_narrow => "too narrow for the truck"
     :no_way_there => "no legal way there"
     :no_way_back => "no legal way back to the station"

@@ -66,6 +66,8 @@ fn model_coverage(town: Town, too_far: Map<Size, Int> = Map()) -> List<Text> {
     ways = model.ways(town, street)
     reason = if too_far.get(index) is some(minutes) {
       "too far for one outing (needs {minutes.with_commas()} min)"
+    } else if street.is_closed {
+      "closed"
     } else if ways.is_empty() {
       "too narrow for the truck"
     } else if ways.all(((from, _)) => from_station[from] == model.no_way) {

@@ -3,10 +3,12 @@
 import ./budgets { Budget }
 import ./towns { Leg, Town }
 
-// Whether a leg is on a real street, which is wide enough and may be driven in that direction.
+// Whether a leg is on a real street, which is open, wide enough and may be driven in that
+// direction.
 pub spec fn is_legal(town: Town, leg: Leg) -> Bool {
   if leg.street >= town.streets.size { return false }
   street = town.streets[leg.street]
+  if street.is_closed { return false }
   if street.max_width is some(limit) and town.truck_width > limit { return false }
   not (street.is_one_way and leg.is_reversed)
 }

@@ -4,7 +4,7 @@ import ./rules
 import ./towns { Leg, Town }
 
 pub type Status = unlisted | due | unreachable(Obstacle)
-pub type Obstacle = too_narrow | no_way_there | no_way_back | too_far(minutes_needed: Int)
+pub type Obstacle = closed | too_narrow | no_way_there | no_way_back | too_far(minutes_needed: Int)
 
 // Returns the status of each of the town's streets.
 pub fn survey(town: Town) -> List<Status> {
@@ -47,6 +47,7 @@ type Reach { from_station: List<Bool>, to_station: List<Bool> }
 fn Reach.status(self, town: Town, index: Size) -> Status {
   street = town.streets[index]
   if not street.is_listed { return :unlisted }
+  if street.is_closed { return :unreachable(:closed) }
   if not town.has_room_in(street) { return :unreachable(:too_narrow) }
 
   // The ends of a two-way street lead to each other, so one direction settles both.

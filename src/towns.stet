@@ -19,6 +19,7 @@ pub data Street {
   max_width: Width? = none,  // of the widest truck that may use it
   is_listed: Bool = false,   // whether its hydrants are due for a check
   heading: Heading? = none,  // as it's driven from `from` to `to`
+  is_closed: Bool = false,   // if so, it may not be driven in either direction
 }
 
 pub data Town { junctions: List<Text>, streets: List<Street>, station: Size, truck_width: Width }
@@ -45,7 +46,7 @@ pub fn Town.has_room_in(self, street: Street) -> Bool {
 // Whether the truck may drive a leg.
 pub fn Town.allows(self, leg: Leg) -> Bool {
   street = @streets.get(leg.street) else return false
-  @has_room_in(street) and not (street.is_one_way and leg.is_reversed)
+  not street.is_closed and @has_room_in(street) and not (street.is_one_way and leg.is_reversed)
 }
 
 pub fn Town.legal_legs(self) -> List<Leg> {
