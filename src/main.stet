@@ -1,8 +1,9 @@
-// hydrants STREETS --station JUNCTION --truck-width METERS [--minutes M]
+// hydrants STREETS --station JUNCTION --truck-width METERS [--closed STREET]... [--minutes M]
 import cli
 import io
 import system
 import ./budgets { Budget, Minutes }
+import ./closures
 import ./file_rules
 import ./plans
 import ./report
@@ -15,6 +16,7 @@ data Options {
   streets: cli.File,  // a CSV file: street, from, to, meters, one_way, max_width, inspect, heading
   station: Text,  // the junction where the drive starts and ends
   truck_width: Text,  // such as 2.5
+  closed: List<Text>,  // close this whole street, not single blocks of it
   minutes: Minutes?,  // split the drive into outings that take at most this long
   inspect_pace: Minutes?,  // minutes per km while inspecting, 30 unless given
   drive_pace: Minutes?,  // minutes per km while just driving, 3 unless given
@@ -24,6 +26,7 @@ Options is cli.Cli {
   streets as "STREETS",
   station as "--station JUNCTION",
   truck_width as "--truck-width METERS",
+  closed as "--closed STREET",
   minutes as "--minutes M",
   inspect_pace as "--inspect-pace PACE",
   drive_pace as "--drive-pace PACE"
@@ -80,6 +83,14 @@ fn read_town(file: cli.File, station: Str, truck_width: Width) -> Town {
   }
 }
 
+fn close_streets(take town: Town, options: Options) -> Town {
+  closures.close(town, options.closed) catch unknown {
+    fail Failure.bad_input([
+      "{options.streets.text()}: --closed \"{unknown.name}\" matches no street",
+    ])
+  }
+}
+
 // Returns none if the drive isn't to be split.
 fn read_budget(options: Options) -> Budget? {
   minutes = options.minutes else {
@@ -107,7 +118,7 @@ fn run(options: Options) {
   truck_width = street_file.parse_width(options.truck_width)
     else fail Failure.bad_input(["--truck-width must be meters, such as 2.45"])
   limit = read_budget(options)
-  town = read_town(options.streets, options.station, truck_width)
+  town = close_streets(read_town(options.streets, options.station, truck_width), options)
   if limit is some(budget) {
     plan = sundays.make(town, budget) else fail Failure.no_valid_tour
     Console.print(report.of_outings(town, budget, plan).trim_suffix("\n"))
