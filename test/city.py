@@ -1,6 +1,6 @@
 #!/usr/bin/env python3
 """Runs the built program on grid cities, and follows each printed turn list as a driver would.
-It runs the large city with --minutes too.
+It runs the large city with --minutes and --closed too.
 
 An argument sets how many junctions there are on each side of the large city.
 """
@@ -189,6 +189,26 @@ def check_outings(streets, minutes, inspect_pace, drive_pace):
     return len(outings), len(needs) - len(due)
 
 
+def check_closed(streets, closed, *options):
+    """The drive has to be that of the file without the closed rows, and the listed ones named."""
+    open_streets = [s for s in streets if s.name not in closed]
+    report = run_program(streets, *options, *(f"--closed={name.upper()}" for name in closed))
+    *drives, coverage, comparison = report.split("\n\n")
+    *plain_drives, plain_coverage, plain_comparison = (
+        run_program(open_streets, *options).split("\n\n"))
+    assert drives == plain_drives and comparison == plain_comparison
+    legal = legal_ways(open_streets)
+    for drive in drives:
+        follow(drive[drive.index("Start at"):], legal)
+
+    named, plain_named = ([re.split("  +", line) for line in part.splitlines()[1:]]
+                          for part in (coverage, plain_coverage))
+    assert [row for row in named if row[1] != "closed"] == plain_named
+    assert [name for name, reason in named if reason == "closed"] == [
+        f"{s.name}, from {label(s.start)} to {label(s.end)}"
+        for s in streets if s.name in closed and s.is_listed]
+
+
 winners = set()
 for seed in range(40):
     streets = list(make_city(10, 0.1, seed))
@@ -208,3 +228,7 @@ assert outings > 1
 outings, too_far = check_outings(list(make_city(SIDE, 1, 2)), 1_500, 10_000, 3)
 assert outings > SIDE**2 and too_far > 0
 print(f"{outings:,} outings, and {too_far:,} streets that are too far")
+
+# The station is on Calle 0. Closing Calle 1 mustn't close Calle 10.
+for options in ([], ["--minutes=240"]):
+    check_closed(list(make_city(SIDE, 0.4, 1)), ["Calle 0", "Calle 1", "Avenida 7"], *options)
