@@ -44,6 +44,7 @@ pub spec fn is_street(columns: [Text], row: Row, street: Street) -> Bool {
     and is_answer(cell(columns, row, "one_way"), street.is_one_way)
     and is_limit(cell(columns, row, "max_width"), street.max_width)
     and is_answer(cell(columns, row, "inspect"), street.is_listed)
+    and not street.is_closed
 }
 
 pub spec fn is_answer(written: Str?, answer: Bool) -> Bool {

@@ -34,8 +34,8 @@ Options is cli.Cli {
 
 type Failure = bad_input(messages: List<Text>) | no_valid_tour
 
-// These link the proved steps. The town comes from the file, the station and the width that were
-// asked for, and all that's printed is the report on that town's plan.
+// These link the proved steps. The town comes from the file, the station, the width and the
+// closures that were asked for, and all that's printed is the report on that town's plan.
 claim before street_file.parse(bytes, station, truck_width) {
   any cli.read<Options>(_, _, _, _, _) returned options {
     station == options.station
@@ -46,14 +46,19 @@ claim before street_file.parse(bytes, station, truck_width) {
   }
 }
 
+claim before closures.close(town, names) {
+  (any street_file.parse(_, _, _) returned parsed { parsed == town })
+    and any cli.read<Options>(_, _, _, _, _) returned options { names == options.closed }
+}
+
 // With --minutes, it's `sundays.make` that gets the town, and says what the tours are planned for.
 claim before plans.make(town) {
   (any cli.read<Options>(_, _, _, _, _) returned options { options.minutes is not none })
-    or any street_file.parse(_, _, _) returned parsed { parsed == town }
+    or any closures.close(_, _) returned closed { closed == town }
 }
 
 claim before sundays.make(town, budget) {
-  (any street_file.parse(_, _, _) returned parsed { parsed == town })
+  (any closures.close(_, _) returned closed { closed == town })
     and any cli.read<Options>(_, _, _, _, _) returned options {
       options.minutes == budget.minutes
         and budget.inspect_pace == (options.inspect_pace else 30)
@@ -70,6 +75,19 @@ claim before Console.print(text) {
         text == report.of_outings(town, budget, plan).trim_suffix("\n")
       }
     }
+  }
+}
+
+// The truck is never sent along a street that the command line closes.
+claim before report.of(town, plan) {
+  any cli.read<Options>(_, _, _, _, _) returned options {
+    closures.keeps_off(town, plan.tour.steps, options.closed)
+  }
+}
+
+claim before report.of_outings(town, _, plan) {
+  any cli.read<Options>(_, _, _, _, _) returned options {
+    plan.schedule.outings.all(outing => closures.keeps_off(town, outing.steps, options.closed))
   }
 }
 
