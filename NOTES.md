@@ -47,6 +47,7 @@
 - The same file and options always give the same tour.
 - With `--closed`, both tours are the very ones that the file would give without the closed rows,
   ties included. A junction is still printed in its first spelling, even if that's in a closed row.
+- A mistyped `--closed`, such as `--close`, is refused with a "Did you mean", as other options are.
 - A listed street that's closed is reported as `closed`, even if it's also too narrow or cut off.
 - A truck that's exactly as wide as a street's limit may use it.
 - A width has at most two decimal places, after a point or a comma. Further zeros are ignored.

@@ -41,6 +41,28 @@ It exits with 0 once it has a plan, even if some streets are out of reach, with 
 1 if neither tour passes the checks, and with 101 if it crashes or can't write the report. A town of
 7,000 streets takes about 4 seconds, and a grid of 70,000 about a minute and a half.
 
+## Closing a street
+`--closed STREET` keeps the truck off a street, say for the Sunday market or road works, and may be
+given any number of times. **It closes the whole street, in both directions, and not single blocks of
+it.** That's every row whose street name is the same as STREET or [nearly the
+same](#slips-of-typing), so `--closed maipu` closes Maipú and Maipu, but not Maipú Sur.
+
+Both tours, and any outings, are planned as if those rows weren't in the file. The truck may still
+cross the street at a junction. If all of the station's streets are closed, it stays there. A closed
+row that's listed is named among those out of reach, so that its hydrants aren't forgotten.
+
+    $ tmp/main examples/village.csv --station Cuartel --truck-width 2.5 --closed "los aromos"
+    ...
+    Inspects 5 of 8 listed streets. Out of reach:
+    Los Aromos, from Plaza to Cancha      closed
+    Pasaje Sur, from Mercado to Caleta    too narrow for the truck
+    Salida Norte, from Iglesia to Ruta 5  no legal way back to the station
+    ...
+
+A STREET that matches no row is refused:
+
+    hydrants: town.csv: --closed "Higgins" matches no street
+
 ## Splitting the drive into Sundays
 `--minutes M` cuts the drive into *outings* from the station and back, which take at most M minutes
 each. `--inspect-pace` and `--drive-pace` time the INSPECT and drive passes, in minutes per km, and
@@ -131,12 +153,22 @@ there is one. Which names are nearly the same is only tested.
 This proof takes the separator as it was guessed, and leaves it to Stet's libraries what a row, a
 cell, a number and the same name are. It leaves out reading the headings.
 
+**The truck is never sent along a closed street** (src/closures.stet and src/main.stet).
+- No pass of the chosen tour, or of any outing, is along a street whose name is nearly the same as a
+  `--closed` one.
+- No other street is closed, and each keeps its name, ends, length, direction, width limit, listing
+  and heading.
+- Each `--closed` name matches some row.
+- Without `--closed`, no street is closed, and the planning gets the town just as it was read.
+
+Here too, which names are nearly the same is only tested. Below, a *legal* trip uses no closed street.
+
 **The chosen tour keeps the rules** (src/rules.stet). Nothing is proved about the C module or the
 balanced planner. Instead, each tour is checked on every run, and the check is proved to accept
 exactly the valid ones. So whatever the planners propose, the tour that's chosen without
 `--minutes`:
 - starts and ends at the station, with no gaps
-- never goes the wrong way along a one-way street, or into one that's too narrow
+- never goes the wrong way along a one-way street, or into one that's too narrow or closed
 - inspects a listed street exactly once, on its first pass, if any legal round trip goes along it,
   and marks each other listed street as out of reach. The search for reachable junctions is itself
   checked on every run.
@@ -184,6 +216,9 @@ grids with diagonals, loops, doubled streets, blank headings and lengths at the 
   that the cuts are the best. They're compared with every way to cut up to nine inspections.
 - The names and reasons of the streets that are out of reach, the time that a far one needs, the
   outings' titles, and the comparison's figures.
-- Which times and paces are refused.
+- That with `--closed`, both tours and their outings are exactly those of the file without the closed
+  rows. test/city.py compares the built program's reports too.
+- Which times and paces are refused, and that a `--closed` refusal comes last and names the first
+  STREET that matches no row.
 - That the same file gives the same tour.
 - The exit codes 0, 1 and 2.
