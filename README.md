@@ -43,8 +43,8 @@ It exits with 0 once it has a plan, even if some streets are out of reach, with 
 
 ## Closing a street
 `--closed STREET` keeps the truck off a street, say for the Sunday market or road works, and may be
-given any number of times. **It closes the whole street, in both directions, and not single blocks of
-it.** That's every row whose street name is the same as STREET or [nearly the
+given any number of times. **It closes the whole street, in both directions, and not single blocks
+of it.** That's every row whose street name is the same as STREET or [nearly the
 same](#slips-of-typing), so `--closed maipu` closes Maipú and Maipu, but not Maipú Sur.
 
 Both tours, and any outings, are planned as if those rows weren't in the file. The truck may still
@@ -161,7 +161,8 @@ cell, a number and the same name are. It leaves out reading the headings.
 - Each `--closed` name matches some row.
 - Without `--closed`, no street is closed, and the planning gets the town just as it was read.
 
-Here too, which names are nearly the same is only tested. Below, a *legal* trip uses no closed street.
+Here too, which names are nearly the same is only tested. Below, a *legal* trip uses no closed
+street.
 
 **The chosen tour keeps the rules** (src/rules.stet). Nothing is proved about the C module or the
 balanced planner. Instead, each tour is checked on every run, and the check is proved to accept
@@ -216,8 +217,8 @@ grids with diagonals, loops, doubled streets, blank headings and lengths at the 
   that the cuts are the best. They're compared with every way to cut up to nine inspections.
 - The names and reasons of the streets that are out of reach, the time that a far one needs, the
   outings' titles, and the comparison's figures.
-- That with `--closed`, both tours and their outings are exactly those of the file without the closed
-  rows. test/city.py compares the built program's reports too.
+- That with `--closed`, both tours and their outings are exactly those of the file without the
+  closed rows. test/city.py compares the built program's reports too.
 - Which times and paces are refused, and that a `--closed` refusal comes last and names the first
   STREET that matches no row.
 - That the same file gives the same tour.

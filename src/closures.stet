@@ -38,9 +38,8 @@ fn renumbered(town: Town) -> Town {
   claim is_same_map(town, result)
   claim every i, street in town.streets { result.streets[i].is_closed == street.is_closed }
 
-  open_ends = town.streets
-    .filter(street => not street.is_closed)
-    .flat_map(street => { [street.from, street.to] })
+  open_ends =
+    town.streets.filter(street => not street.is_closed).flat_map(street => [street.from, street.to])
 
   var junctions = List<Text>(), numbers = Map<Size, Size>()
   for junction in open_ends + List.filled_by(town.junctions.size, junction => junction) {
