@@ -1,0 +1,80 @@
+# Reviews
+
+## 2027-01-08, at d0f7b1b
+One bug, in reading the file. I found none in the tours, the outings, the closures or the report.
+
+### Bug: a note with two lines gets a good file refused
+Run each file with `--station Cuartel --truck-width 2.5`. This one has semicolons and decimal commas,
+as a Chilean spreadsheet saves them, and a phone number on a note's second line:
+
+    street;from;to;meters;one_way;max_width;inspect;notes
+    Prat;Cuartel;Plaza;120;no;;yes;"Llamar antes
+    912345678"
+    Colón;Plaza;Escuela;140;no;2,8;yes;
+    Lautaro;Escuela;Posta;140;no;2,8;yes;
+
+- **The right answer** is a tour of 800 m that inspects all three streets, which is what the same
+  file gets with `fono 912345678` as its third line. It's legal CSV. README.md allows semicolons, and
+  NOTES.md says that unknown columns are ignored and that a quoted cell may have several lines.
+- **The program** prints no plan, and exits with 2. It asks for what the file already does:
+  `an unquoted cell contains a quote, on line 2 (put the whole cell in quotes, and double any quote
+  inside it)`.
+
+These good files get the same refusal:
+- The file above with a note that just ends in a line break, so that its third line is `"`.
+- examples/village.csv with semicolons, decimal commas and a notes column, where the first street
+  has the note above and the seventh has `Grifo roto, avisar`.
+- A file with commas, which should get the same 800 m:
+
+      street,from,to,meters,one_way,max_width,inspect,notes
+      Prat,Cuartel,Plaza,120,no,,yes,"Llamar antes
+      912345678"
+      Colón,Plaza,Escuela,140,no,,yes,roto; avisar
+      Lautaro,Escuela,Posta,140,no,,yes,sin tapa; avisar
+
+- A file whose notes have words on every line. It should get 520 m, as it does without the commas:
+
+      street;from;to;meters;one_way;max_width;inspect;notes
+      Prat;Cuartel;Plaza;120;no;;yes;"Grifo roto, avisar
+      Revisar, pintar"
+      Colón;Plaza;Escuela;140;no;;yes;"Sin tapa, avisar
+      Revisar, pintar"
+
+Files with tabs or bars are refused in the same way.
+
+### For the owner to decide
+Each of these keeps to README.md and NOTES.md, but could hurt. I ran them all, and each exits with 0
+and no warning.
+1. **Should `--closed` warn of names that are close?** With rows named Maipú and Av. Maipú,
+   `--closed maipu` still sends the truck along Av. Maipú. The same goes for a row whose name is a
+   ditto mark, saved by a spreadsheet as `""""`, which becomes a street called `"`. The report doesn't
+   say which unlisted rows were closed, so the slip is hard to see.
+2. **Two stray quotes can still hide a listed street, if its row is also a cell short.** Here the
+   report says "Inspects 1 of 1 listed street", and never names Colón. With an `N,` before `boca`,
+   the file is refused.
+
+       street,from,to,meters,one_way,max_width,inspect,heading,notes
+       Prat,Cuartel,Plaza,120,no,,yes,E,"ver grifo
+       Colón,Plaza,Escuela,140,no,,yes,boca de 4"
+
+3. **A block that's entered from both ends with the same heading is two streets.** With
+   `Pasaje,A,B,100,no,2.2,yes,N` and `Pasaje,B,A,100,no,,yes,N`, a truck of 2.5 m is sent along
+   Pasaje, which the same report calls too narrow.
+4. **Should an unlikely width be refused?** A max_width of `220`, meant as centimeters, lets any truck
+   through. So does a file that's cut off just before its last max_width, if that's the last column.
+5. **Should fewer Sundays beat fewer meters?** Take four listed two-way streets: A to B 200 m, D to B
+   500 m, B to D 200 m and A to C 400 m. From A, `--minutes 25` chooses 3 outings of 2,300 m in all,
+   over 2 outings of 2,700 m.
+6. **Nº 1 and N° 1 are two junctions,** though the two signs look alike. A street beyond them is
+   named as having "no legal way there".
+7. **Should a repeated option be refused?** `--truck-width 2.5 --truck-width 2` plans for 2 m, and
+   the report doesn't say which width it's for.
+
+### What I tried
+- 12,000 random towns through the built program, against a model of my own, with loops, doubled
+  streets, blank headings, lengths at the limit, `--closed` and `--minutes`. It followed each turn
+  list, and checked the inspections, times, cuts, reasons and figures. All agreed.
+- About 7,000 streets as grids, a line, trees, a star and one-way rings. None took over 6 seconds.
+- Thousands of files with notes, in all four separators. Also byte order marks, CR and CRLF, Latin-1,
+  invisible characters, and files that were empty, cut short or pasted in twice.
+- A file through a link and a pipe, the report as input, a full disk, and odd or repeated options.
