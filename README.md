@@ -136,11 +136,18 @@ Nothing else is ignored. So other misspellings, and a block that's entered twice
 headings, aren't noticed, and can still give a wrong plan.
 
 ## What's proved
-These hold for every run that prints a report. They don't say that a run gets that far.
+These hold for every run that prints a report. They don't say that a run gets that far, so a good
+file could still be refused. Two more gaps apply throughout:
+- The proofs are about the plan. That the turn list and the rest of the report describe it correctly
+  is only tested.
+- Which names are [nearly the same](#slips-of-typing) is only tested.
+
+Below, a *legal* drive never goes the wrong way along a one-way street, or into one that's too narrow
+or closed.
 
 **The town is the one in the file** (src/file_rules.stet).
-- Each row that isn't empty becomes one street, with the name, ends, length, direction, width limit
-  and listing that are written in it. Only a blank max_width lets any truck through.
+- Each row below the header that isn't empty becomes one street, with the name, ends, length,
+  direction, width limit and listing that are written in it. Only a blank max_width means no limit.
 - Streets meet exactly where their ends have the same name, apart from case and outer spaces.
 - The station, the truck's width, the minutes and the paces are those on the command line.
 - No two junctions have nearly the same name (src/spellings.stet).
@@ -148,36 +155,31 @@ These hold for every run that prints a report. They don't say that a run gets th
   unless their headings there are both given and differ (src/lookalikes.stet).
 
 Those last two are checked on every run, and each check is proved to find such a pair exactly when
-there is one. Which names are nearly the same is only tested.
+there is one.
 
-This proof takes the separator as it was guessed, and leaves it to Stet's libraries what a row, a
-cell, a number and the same name are. It leaves out reading the headings.
+Stet's libraries say what a row, a cell, a number and the same name are. To them, two lines that
+stray quote marks have joined are one row, so noticing that a street was lost that way is only
+tested. So are guessing the separator and reading the headings.
 
 **The truck is never sent along a closed street** (src/closures.stet and src/main.stet).
-- No pass of the chosen tour, or of any outing, is along a street whose name is nearly the same as a
-  `--closed` one.
-- No other street is closed, and each keeps its name, ends, length, direction, width limit, listing
-  and heading.
+- Neither the chosen tour nor any of its outings goes along a street whose name is the same as a
+  `--closed` one, or nearly the same.
+- No other street is closed, and closing changes nothing else about any street.
 - Each `--closed` name matches some row.
-- Without `--closed`, no street is closed, and the planning gets the town just as it was read.
-
-Here too, which names are nearly the same is only tested. Below, a *legal* trip uses no closed
-street.
+- Without `--closed`, no street is closed, and the town is planned for just as it was read.
 
 **The chosen tour keeps the rules** (src/rules.stet). Nothing is proved about the C module or the
 balanced planner. Instead, each tour is checked on every run, and the check is proved to accept
-exactly the valid ones. So whatever the planners propose, the tour that's chosen without
-`--minutes`:
-- starts and ends at the station, with no gaps
-- never goes the wrong way along a one-way street, or into one that's too narrow or closed
-- inspects a listed street exactly once, on its first pass, if any legal round trip goes along it,
-  and marks each other listed street as out of reach. The search for reachable junctions is itself
-  checked on every run.
+exactly the valid ones. So without `--minutes`, whatever the planners propose:
+- The chosen tour is a legal drive from the station and back, with no gaps.
+- It inspects a listed street exactly once, on its first pass, if any legal round trip goes along it.
+  Each other listed street is marked as out of reach. The search for the junctions that the truck can
+  reach is itself checked on every run.
 
-**The shorter valid tour is chosen** (src/plans.stet). Each planner is asked once, about that town.
-The two tours that are compared are exactly what they proposed, each under its own planner and with
-its true length. The shorter valid one is chosen, and the balanced one wins a tie. The plan is
-refused only if both fail the check.
+**The shorter valid tour is chosen** (src/plans.stet). Each planner is asked once, about the town in
+the file, and the two tours are compared just as they were proposed, by their true lengths. Without
+`--minutes`, the shorter valid one is chosen, and the balanced one wins a tie. A shorter tour than
+either may exist.
 
 **The outings keep the rules** (src/sundays.stet). Nothing is proved about the cutting either. Each
 cut tour is checked on every run, and that check too is proved to accept exactly the valid ones.
@@ -187,12 +189,12 @@ cut tour is checked on every run, and that check too is proved to accept exactly
   inspect it alone in that time. Each other listed street is marked as out of reach, and no unlisted
   one is inspected. The search for the distances from the station and back is itself checked on
   every run.
-- Both tours are planned with the streets that are out of reach unlisted, and each valid one is cut.
-  Of the valid results the shorter is chosen, then the one with fewer outings, then the balanced
-  one.
+- Both tours are planned as if the streets that are out of reach weren't listed, and each valid one
+  is cut. Of the valid results, the shorter is chosen, even if it has more outings. A tie goes to the
+  one with fewer outings, and then to the balanced one.
 
-**The command prints that plan's report,** once, and nothing else on standard output but its help.
-The proofs stop there, so what the report says is only tested.
+**The command prints the chosen plan's report,** once, and nothing else on standard output but its
+help.
 
 ## What's only tested
 Most of these are compared with plain models, on generated towns. Those range from six junctions to
@@ -201,7 +203,7 @@ grids with diagonals, loops, doubled streets, blank headings and lengths at the 
   are read, and what's said about a bad one.
 - That the slips are reported in order, with the right names and lines, and that every further
   spelling is.
-- That stray quote marks can't hide a row.
+- That stray quote marks can't hide a row that has all its cells. They can hide one that's short.
 - That both planners do come up with a valid tour, and that the connections balance each junction as
   cheaply as their directions allow. If the C module crashes, or misses a drive that the balanced
   planner needs, the command stops with no turn list.
