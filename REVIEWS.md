@@ -1,5 +1,75 @@
 # Reviews
 
+## 2027-01-08, at 7826b58
+No new bug. The code is the same as in the review below, whose bug is still open.
+
+### For the owner to decide
+Each of these keeps to README.md and NOTES.md, but could hurt. I ran them all with
+`--station Cuartel --truck-width 2.5`. Unless another is shown, the header is
+`street,from,to,meters,one_way,max_width,inspect,heading`. All but the last exit with 0 and no
+warning.
+1. **Two dead ends with the same label are one junction.** Here the truck is told to drive up Pasaje
+   Uno and "Continue on Pasaje Dos", through both dead ends, in a tour of 500 m. The real drive is
+   1,000 m. Should README.md say that each dead end needs a name of its own?
+
+       Prat,Cuartel,Plaza,400,no,,yes,E
+       Pasaje Uno,Cuartel,sin salida,50,no,,yes,N
+       Pasaje Dos,Plaza,sin salida,50,no,,yes,S
+
+2. **A corner that's named in both orders is two junctions.** With
+   `Prat,Cuartel,Prat / Colón,120,no,,yes,E` and `Colón,Colón / Prat,Escuela,140,no,,yes,N`, Colón
+   isn't inspected, and is named as having "no legal way there".
+3. **Sorting the rows can cost a Sunday.** With `--minutes 20`, these get 3 outings of 3,600 m in
+   all. In the opposite order they get 2 outings of 2,800 m.
+
+       Prat,Cuartel,Plaza,400,no,,yes,
+       Colón,Plaza,Escuela,400,no,,yes,
+       Lautaro,Plaza,Posta,200,no,,yes,
+
+4. **Swapping a two-way row's ends can change the tour's length by 30%.** These get 650 m, and with
+   Prat written from Plaza to Cuartel they get 500 m.
+
+       Prat,Cuartel,Plaza,350,no,,yes,
+       Colón,Cuartel,Plaza,150,yes,,no,
+       Lautaro,Plaza,Cuartel,300,yes,,no,
+
+5. **`no` as a heading means northwest,** even if it was meant as "none", like the `no` in the cells
+   beside it. After `Prat,Cuartel,Plaza,120,no,,yes,E`, the row `Colón,Plaza,Escuela,140,no,,yes,no`
+   gets "Turn sharp left onto Colón".
+6. **Two stray quotes can hide a full row, if the line between them ends in a lone CR.** That takes
+   a file with mixed line endings, since a lone CR is refused outside quotes. With `\r` as a CR, this
+   gets "Inspects 1 of 1 listed street", and never names Colón:
+
+       street,from,to,meters,one_way,max_width,inspect,notes
+       Prat,Cuartel,Plaza,120,no,,yes,"\rColón,Plaza,Escuela,140,no,,yes,"
+
+7. **A note that lists hydrants can be taken for stray quotes.** This legal file exits with 2, and
+   says `line 2: a quote mark here joins the next row to this one`, with no hint that the commas
+   matter. It comes from the rule in NOTES.md, so mending the bug below may not mend it.
+
+       street,from,to,meters,one_way,max_width,inspect,notes
+       Prat,Cuartel,Plaza,120,no,,yes,"Grifos 1, 2, 3, 4, 5, 6, 7, 8
+       revisar"
+
+### What I tried
+- 3,000 small towns against the exact shortest tour. The chosen one was the shortest in 2,971, and
+  case 4 was the worst of the rest. In 300 towns of up to 1,200 streets that can be driven with no
+  connecting at all, the balanced tour had none.
+- 1,500 small trees with their rows shuffled, and with more minutes. Shuffling changed the number of
+  outings in 106. Five more minutes never added an outing for the same streets, and
+  `--minutes 100000` always gave one outing as long as the plain tour.
+- Grids of 70,000 streets took from 9 to 92 seconds, and `--minutes` added 2 at most to the one that
+  I split. Ladders, strips, scattered listed streets and long rural spurs, of about 7,000 streets,
+  each took under 3.
+- 36,000 exports of the village with one-line notes, in all four separators, with shuffled columns,
+  quoting, empty rows and byte order marks. Each got the village's report, or the right line for a
+  planted bad cell, apart from 84 refusals. Those came only when I let a column's own name hold runs
+  of separators and quotes, such as `n0,,,,,,,,,`.
+- `--closed` with a comma, a dash, an empty name and Latin-1, control characters in names, 20,000
+  misspelled junctions, UTF-16, and Excel's `sep=;` line, which is refused.
+- Sixteen runs at once, a link on the PATH, closed standard streams, a slow writer and a slow reader,
+  and a run that was paused or killed. Killing the C module's process gave 101 and no report.
+
 ## 2027-01-08, at d0f7b1b
 One bug, in reading the file. I found none in the tours, the outings, the closures or the report.
 
