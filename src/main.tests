@@ -5,9 +5,11 @@ import ./old_module { Pathfinder }
 const header = "street,from,to,meters,one_way,max_width,inspect,heading\n"
 const usual_arguments = "town.csv --station Cuartel --truck-width 2.5"
 
-fn with_streets(rows: Str, scene: fn()) {
-  scenarios.run(main, autostart: false, files: [("town.csv", "{header}{rows}")], scene)
+fn with_file(text: Str, scene: fn()) {
+  scenarios.run(main, autostart: false, files: [("town.csv", text)], scene)
 }
+
+fn with_streets(rows: Str, scene: fn()) { with_file("{header}{rows}", scene) }
 
 const village = """
   Prat,Cuartel,Plaza,100,no,,no,E
@@ -800,5 +802,52 @@ test "the help says that the whole street is closed" with scenarios {
     expect run_command("--help").stdout.lines().any(line => {
       line.contains("--closed STREET") and line.contains("whole street")
     })
+  })
+}
+
+const notes_header = "street,from,to,meters,one_way,max_width,inspect,heading,notes\n"
+
+fn warnings(lines: [Int]) -> Text {
+  advice = "this row has a line break inside quotes, so check that it hides no street"
+  lines.map(line => "hydrants: town.csv: line {line}: {advice}\n").join("")
+}
+
+fn refused_for_stray_quotes(line: Int) -> CommandResult {
+  refused(
+    "town.csv: line {line}: a quote mark here joins the next row to this one"
+      + " (if that's a note, put it on one line)"
+  )
+}
+
+test "a row that may hide a short one gets a warning, and the same report" with scenarios {
+  rows = "Prat,Cuartel,Plaza,120,no,,yes,E,\"ver grifo{each("\n", "\r\n", "\r")}"
+    + "Colón,Plaza,Escuela,140,no,,yes,boca de 4\"\n"
+  with_file(notes_header + rows, () => {
+    expect run_command(usual_arguments) == CommandResult {
+      stdout: """
+        Start at Cuartel.
+        1.  120 m  INSPECT  Head east on Prat to Plaza
+        2.  120 m  drive    Turn around onto Prat to Cuartel
+        Finish at Cuartel.
+
+        Inspects 1 of 1 listed street.
+
+        Tour           Total  Inspecting  Connecting  Repeated
+        nearest-first  240 m       120 m       120 m     120 m
+        balanced       240 m       120 m       120 m     120 m
+        The turn list follows the balanced tour. The other is just as long.
+
+        """,
+      stderr: warnings([2]),
+    }
+  })
+}
+
+test "a row that hides a full one is refused, whatever the line break" with scenarios {
+  file = "street,from,to,meters,one_way,max_width,inspect,notes\n"
+    + "Prat,Cuartel,Plaza,120,no,,yes,\"{each("\r", "\n", "\r\n")}"
+    + "Colón,Plaza,Escuela,140,no,,yes,\"\n"
+  with_file(file, () => {
+    expect run_command(usual_arguments) == refused_for_stray_quotes(2)
   })
 }
