@@ -851,3 +851,63 @@ test "a row that hides a full one is refused, whatever the line break" with scen
     expect run_command(usual_arguments) == refused_for_stray_quotes(2)
   })
 }
+
+table LineBreak | written: Str | counted: Int {
+  lf            | "\n"         | 1
+  crlf          | "\r\n"       | 1
+  cr            | "\r"         | 0
+}
+
+type CellCount = Int where 0 <= it <= 9
+
+// A further line inside a quoted cell. It's a row of the file, whole or cut short.
+data HiddenRow { after: LineBreak, cells: CellCount, is_in_name: Bool }
+data TypedRow { is_empty: Bool, hidden: List<HiddenRow>, ends_in_crlf: Bool }
+
+fn TypedRow.text(self, number: Int) -> Text {
+  ending = if @ends_in_crlf { "\r\n" } else { "\n" }
+  if @is_empty {
+    return ",,\"{@hidden.map(row => row.after.written).join("")}\"{ending}"
+  }
+
+  whole = "Colón,Plaza,Escuela,140,no,,yes,N,roto".split(',').list()
+  var name = "Calle {number}", note = ""
+  for row in @hidden {
+    edit cell = if row.is_in_name { name } else { note }
+    cell.add(row.after.written + whole[..row.cells].join(","))
+  }
+
+  "\"{name}\",Cuartel,Esquina {number},100,no,,yes,,\"{note}\"{ending}"
+}
+
+fn TypedRow.is_refused(self) -> Bool {
+  not @is_empty and @hidden.sum(row => max(row.cells - 1, 0)) >= 8
+}
+
+test "no plan is printed without a warning of each row that might hide another" (
+  drawn: List<TypedRow>,
+  has_minutes: Bool,
+) with scenarios {
+  // A long file would nearly always be refused.
+  for rows in [copy drawn, drawn.filter(row => not row.is_refused())] {
+    var file = "{notes_header}Prat,Cuartel,Plaza,120,no,,yes,E,\n", line = 3
+    var suspects = List<Int>(), refusals = List<Int>()
+    for number, row in rows {
+      file.add(row.text(number))
+      if not row.hidden.is_empty() { suspects.push(line) }
+      if row.is_refused() { refusals.push(line) }
+      line += 1 + row.hidden.sum(hidden => hidden.after.counted)
+    }
+
+    with_file(file, () => {
+      result = run_command("{usual_arguments}{if has_minutes { " --minutes 9" } else { "" }}")
+      if refusals.first() is some(first) {
+        expect result == refused_for_stray_quotes(first)
+      } else {
+        streets = 1 + rows.count(row => not row.is_empty)
+        expect result.exit_code == 0 and result.stderr == warnings(suspects)
+        expect result.stdout.contains("Inspects {streets} of {streets} listed")
+      }
+    })
+  }
+}
