@@ -25,6 +25,7 @@
 11. No outing takes longer than `--minutes`, by its exact time.
 12. The truck is never sent along a closed street.
 13. Without `--closed`, no street is closed, and the town is planned for just as it was read.
+14. No plan is printed from a row that might hide another without a warning that gives its line.
 
 ## Other rules
 - The comparison gives both Connecting and Repeated. The tour is chosen by its total.
@@ -66,9 +67,10 @@
 - A blank one_way or inspect is refused. Empty rows and unknown columns are ignored, but two
   columns with the same name are refused.
 - Cells may also be separated by tabs or bars.
-- The header is the first row that isn't empty, and has to be on one line.
-- A quoted cell in any other row may have several lines, unless that row has as many separators
-  inside its cells as between them. Then it's refused, since stray quotes may have hidden a street.
+- The header is the first row that isn't empty, and has to be on one line. A lone CR inside its
+  quotes is treated as in any other row.
+- An empty row with a line break inside quotes gets the warning too.
+- The warnings come before the report. A run that prints no plan gives none.
 - The station has to be a junction in the file, apart from case and outer spaces. A name that's only
   nearly the same won't do.
 - If no listed street can be reached, the truck stays at the station.

@@ -115,6 +115,20 @@ truck may need them. Enter each one once.
 | inspect | yes if it's listed for hydrant checks, or else no |
 | heading | N, NE, E, SE, S, SW, W or NW, going from `from` to `to`. It may be blank or left out, and then the turn list can't say left or right |
 
+### Notes and quote marks
+Other columns, such as one for notes, are ignored. A quoted cell may have several lines. But two
+stray quote marks look just the same, and hide the rows between them. So whenever a plan is printed,
+each row with a line break inside a cell gets a warning on standard error, in the file's order, with
+the line where it starts. The report and the exit code don't change.
+
+    hydrants: town.csv: line 2: this row has a line break inside quotes, so check that it hides no street
+
+If such a row has as many separators inside its cells as between them, or more, the file is refused:
+
+    hydrants: town.csv: line 2: a quote mark here joins the next row to this one (if that's a note, put it on one line)
+
+A lone CR inside quotes is a line break for both, but doesn't count when lines are numbered.
+
 ### Slips of typing
 Two kinds of slip get a file refused.
 - **A junction that's spelled in two ways,** which means two names that are nearly the same. Names
@@ -203,7 +217,8 @@ grids with diagonals, loops, doubled streets, blank headings and lengths at the 
   are read, and what's said about a bad one.
 - That the slips are reported in order, with the right names and lines, and that every further
   spelling is.
-- That stray quote marks can't hide a row that has all its cells. They can hide one that's short.
+- That stray quote marks can't hide a row that has all its cells. One that's short can be
+  hidden, but the row that hides it gets a warning.
 - That both planners do come up with a valid tour, and that the connections balance each junction as
   cheaply as their directions allow. If the C module crashes, or misses a drive that the balanced
   planner needs, the command stops with no turn list.

@@ -7,7 +7,7 @@ import ./closures
 import ./file_rules
 import ./plans
 import ./report
-import ./street_file
+import ./street_file { StreetFile }
 import ./sundays
 import ./towns { Town, Width }
 
@@ -47,7 +47,7 @@ claim before street_file.parse(bytes, station, truck_width) {
 }
 
 claim before closures.close(town, names) {
-  (any street_file.parse(_, _, _) returned parsed { parsed == town })
+  (any street_file.parse(_, _, _) returned parsed { parsed.town == town })
     and any cli.read<Options>(_, _, _, _, _) returned options { names == options.closed }
 }
 
@@ -94,7 +94,7 @@ claim before report.of_outings(town, _, plan) {
 // These two print help.
 claim never uses Console.print except [Console.print, cli.read, cli.report]
 
-fn read_town(file: cli.File, station: Str, truck_width: Width) -> Town {
+fn read_streets(file: cli.File, station: Str, truck_width: Width) -> StreetFile {
   bytes = io.read(file.path()) catch e { fail Failure.bad_input([e.unquoted()]) }
   street_file.parse(bytes, station, truck_width) catch problem {
     fail Failure.bad_input(problem.messages().map(message => "{file.text()}: {message}"))
@@ -130,20 +130,31 @@ fn read_budget(options: Options) -> Budget? {
   Budget { minutes, inspect_pace, drive_pace }
 }
 
+fn warn(file: cli.File, suspect_line: Size) {
+  log("{file.text()}: {street_file.warning(suspect_line)}")
+}
+
+fn log(message: Str) { Log.line("hydrants: {system.unquoted_line(message)}") }
+
 fn run(options: Options) {
   claim succeeds == Console.print called
 
   truck_width = street_file.parse_width(options.truck_width)
     else fail Failure.bad_input(["--truck-width must be meters, such as 2.45"])
   limit = read_budget(options)
-  town = close_streets(read_town(options.streets, options.station, truck_width), options)
-  if limit is some(budget) {
+  file = read_streets(options.streets, options.station, truck_width)
+  town = close_streets(file.town, options)
+  text = if limit is some(budget) {
     plan = sundays.make(town, budget) else fail Failure.no_valid_tour
-    Console.print(report.of_outings(town, budget, plan).trim_suffix("\n"))
+    report.of_outings(town, budget, plan)
   } else {
     plan = plans.make(town) else fail Failure.no_valid_tour
-    Console.print(report.of(town, plan).trim_suffix("\n"))
+    report.of(town, plan)
   }
+
+  // The warnings go first, since a closed pipe ends the program as it prints.
+  for line in file.suspect_lines { warn(options.streets, line) }
+  Console.print(text.trim_suffix("\n"))
 }
 
 fn main() -> u8 {
@@ -154,7 +165,7 @@ fn main() -> u8 {
   run(options) catch failure {
     return match failure {
       :bad_input(messages) => {
-        for message in messages { Log.line("hydrants: {system.unquoted_line(message)}") }
+        for message in messages { log(message) }
         2
       }
       :no_valid_tour => io.report(1, "hydrants: no tour passed the checks, which is a bug")

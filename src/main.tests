@@ -911,3 +911,15 @@ test "no plan is printed without a warning of each row that might hide another" 
     })
   }
 }
+
+test "a run that prints no plan gives no warning" with scenarios {
+  with_file("{notes_header}Prat,Cuartel,Plaza,100,no,,yes,E,\"ripio\nperro bravo\"\n", () => {
+    expect run_command("{usual_arguments} --closed Freire")
+      == refused(`town.csv: --closed "Freire" matches no street`)
+
+    Pathfinder.nearest_first_tour.answer_next([])
+    for _ in 0..2 { Pathfinder.drive.answer_next(some([])) }
+    expect run_command(usual_arguments).stderr
+      == "hydrants: no tour passed the checks, which is a bug\n"
+  })
+}

@@ -2,8 +2,9 @@
 import csv
 import unicode
 
-// `columns` has the name_key of each cell in the header.
-pub data Sheet { columns: List<Text>, rows: List<Row> }
+// `columns` has the name_key of each cell in the header. `suspect_lines` has the line of each row
+// with a line break in a cell, even if that's the header or an empty row.
+pub data Sheet { columns: List<Text>, rows: List<Row>, suspect_lines: List<Size> }
 pub data Row { line: Size, cells: List<Text> }
 
 // What starts on this line has taken in the next one, so a street might be lost.
@@ -15,19 +16,20 @@ pub fn read(text: Str) -> Sheet {
   claim if succeeds { is_sheet_of(filled(split(text)), result) }
 
   var rows = split(text)
+  suspect_lines = rows.filter(row => has_line_break(row.cells)).map(row => row.line)
   rows.retain(row => not row.cells.all(cell => cell.is_blank()))
-  if rows.is_empty() { return Sheet { columns: [], rows } }
+  if rows.is_empty() { return Sheet { columns: [], rows, suspect_lines } }
 
   columns = column_names(rows.remove(0))
   if rows.first_where(row => row.cells.size != columns.size) is some(ragged) {
     fail csv.ParseError { line: ragged.line, kind: :wrong_cell_count }
   }
 
-  Sheet { columns, rows }
+  Sheet { columns, rows, suspect_lines }
 }
 
 fn column_names(header: Row) -> List<Text> {
-  if has_line_break(header.cells) { fail RunOn.header(header.line) }
+  if header.cells.any(cell => cell.has('\n')) { fail RunOn.header(header.line) }
 
   names = header.cells.map(cell => unicode.name_key(cell))
   given = names.filter(name => not name.is_empty())
@@ -67,7 +69,7 @@ fn runs_on(cells: [Text], separator: csv.Separator) -> Bool {
   has_line_break(cells) and enclosed >= cells.size - 1
 }
 
-fn has_line_break(cells: [Text]) -> Bool { cells.any(cell => cell.has('\n')) }
+fn has_line_break(cells: [Text]) -> Bool { cells.any(cell => cell.has('\n') or cell.has('\r')) }
 
 // Empty rows would mislead the guess. The header has letters in it, and so does each street.
 fn separator_of(text: Str) -> csv.Separator {

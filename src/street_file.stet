@@ -7,6 +7,9 @@ import ./sheets { Row, Sheet }
 import ./spellings
 import ./towns { Heading, Length, Meters, Street, Town, Width }
 
+// Quote marks may have hidden a street in each row that starts on one of the `suspect_lines`.
+pub data StreetFile { town: Town, suspect_lines: List<Size> }
+
 pub type Problem =
   | not_utf8
   | bad_csv(csv.ParseError)
@@ -30,6 +33,7 @@ pub fn Problem.messages(self) -> List<Text> {
     :bad_csv(error) => "{error}"
     :run_on(:header(line)) => "line {line}: the names of the columns must be on one line"
     :run_on(:row(line)) => "line {line}: a quote mark here joins the next row to this one"
+      + " (if that's a note, put it on one line)"
     :missing_column(column) => "there's no column named {column}"
     :bad_cell(cell) => "line {cell.line}: {cell.column} must be {cell.expected}"
     :misspelled_junctions(clashes) => return clashes.map(clash => clash.message())
@@ -39,6 +43,10 @@ pub fn Problem.messages(self) -> List<Text> {
   }
 
   [message]
+}
+
+pub fn warning(suspect_line: Size) -> Text {
+  "line {suspect_line}: this row has a line break inside quotes, so check that it hides no street"
 }
 
 fn Clash.message(self) -> Text {
@@ -56,20 +64,20 @@ const required_columns: List<Text> = [
   "street", "from", "to", "meters", "one_way", "max_width", "inspect",
 ]
 
-pub fn parse(bytes: [u8], station_name: Str, truck_width: Width) -> Town {
+pub fn parse(bytes: [u8], station_name: Str, truck_width: Width) -> StreetFile {
   claim if succeeds {
     bytes.utf8() is some(text)
-      and file_rules.describes(sheets.read(text), result.junctions, result.streets)
+      and file_rules.describes(sheets.read(text), result.town.junctions, result.town.streets)
   }
 
   claim if succeeds {
-    file_rules.are_distinct(result.junctions)
-      and file_rules.is_named(result.junctions, result.station, station_name)
-      and result.truck_width == truck_width
+    file_rules.are_distinct(result.town.junctions)
+      and file_rules.is_named(result.town.junctions, result.town.station, station_name)
+      and result.town.truck_width == truck_width
   }
 
-  claim if succeeds { spellings.are_unmistakable(result.junctions) }
-  claim if succeeds { lookalikes.are_absent(result.streets) }
+  claim if succeeds { spellings.are_unmistakable(result.town.junctions) }
+  claim if succeeds { lookalikes.are_absent(result.town.streets) }
 
   text = bytes.utf8() else fail Problem.not_utf8
   sheet = sheets.read(text) catch e {
@@ -97,7 +105,8 @@ pub fn parse(bytes: [u8], station_name: Str, truck_width: Width) -> Town {
 
   station = junctions.indexes.get(unicode.name_key(station_name))
     else fail Problem.unknown_station(station_name)
-  Town { junctions: junctions.names, streets, station, truck_width }
+  town = Town { junctions: junctions.names, streets, station, truck_width }
+  StreetFile { town, suspect_lines: sheet.suspect_lines }
 }
 
 // Reads meters, with a decimal point or a decimal comma.

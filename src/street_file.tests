@@ -9,7 +9,7 @@ fn refusal(file: [u8]) -> Text? {
 }
 
 test "each row is a street" {
-  expect parse("{header}Prat,A,B,120,yes,,no\nColón,B,C,80,no,2.45,yes\n", "B", 2.5) == Town {
+  expect parse("{header}Prat,A,B,120,yes,,no\nColón,B,C,80,no,2.45,yes\n", "B", 2.5).town == Town {
     junctions: ["A", "B", "C"],
     streets: [
       Street { name: "Prat", from: 0, to: 1, meters: 120, is_one_way: true },
@@ -21,7 +21,7 @@ test "each row is a street" {
 }
 
 test "a junction is the same whatever its case or the spaces around it" {
-  town = parse("{header}Prat,Ñuble,B,1,no,,no\nColón, b ,ÑUBLE,1,no,,no\n", "ñuble", 2.5)
+  town = parse("{header}Prat,Ñuble,B,1,no,,no\nColón, b ,ÑUBLE,1,no,,no\n", "ñuble", 2.5).town
   expect town.junctions == ["Ñuble", "B"] and town.station == 0
   expect town.streets[1].from == 1 and town.streets[1].to == 0
 }
@@ -29,7 +29,7 @@ test "a junction is the same whatever its case or the spaces around it" {
 test "a Chilean spreadsheet's export is read" {
   file = "\u{feff}Inspect;Street;From;To;Meters;One_way;Max_width;Notes\r\n"
     + "Sí;Prat;A;B;120;No;2,8;cuesta\r\n;;;;;;;\r\n"
-  expect parse(file, "A", 2.5).streets
+  expect parse(file, "A", 2.5).town.streets
     == [Street { name: "Prat", from: 0, to: 1, meters: 120, max_width: 2.8, is_listed: true }]
 }
 
@@ -46,7 +46,7 @@ fn with_headings(cells: [Str]) -> Text {
 
 test "a heading is a point of the compass, or blank" {
   file = with_headings(["N", "NE", "E", "SE", "S", "SW", "W", "NW", "", "so", "o", "no"])
-  headings = parse(file, "A", 2.5).streets.map(street => street.heading)
+  headings = parse(file, "A", 2.5).town.streets.map(street => street.heading)
   for index, heading in Heading.all { expect headings[index] == heading }
   expect headings[8..] == [none, :southwest, :west, :northwest]
   expect refusal(with_headings(["up"]))
@@ -87,13 +87,18 @@ test "ditto marks that would hide a street are refused" {
   in_notes = header.replace("\n", ",notes\n")
     + "Prat,A,B,1,no,,yes,ripio\nPrat,B,C,1,no,,yes,\"\nPrat,C,A,1,no,,yes,\"\n"
   expect refusal(each(in_names, in_notes))
-    == "line 3: a quote mark here joins the next row to this one"
+    == "line 3: a quote mark here joins the next row to this one (if that's a note, put it on one line)"
 }
 
 test "a header whose quotes have taken in a row is refused" {
   file = "notes,{header.trim()},\"crew\nripio\",Prat,A,B,1,no,,yes,Ana\n"
     + "ripio,Prat,A,C,1,no,,yes,\"Ana\nripio\",Prat,A,D,1,no,,yes,Ana\n"
   expect refusal(file) == "line 1: the names of the columns must be on one line"
+}
+
+test "a lone CR in the header makes it suspect, as it does any row" {
+  file = "\n{header.trim()},\"notes\rPrat,A,C\"\nPrat,A,B,1,no,,yes,\n"
+  expect parse(file, "A", 2.5).suspect_lines == [2]
 }
 
 test "a note may have several lines" {
@@ -108,7 +113,7 @@ test "two rows with the same ends are two streets, if a turn list can tell them 
     ",Prat,B,A,100,yes,,yes",
   )
 
-  expect parse("heading,{header}E,Prat,A,B,100,yes,,yes\n{other}", "A", 2.5).streets.size == 2
+  expect parse("heading,{header}E,Prat,A,B,100,yes,,yes\n{other}", "A", 2.5).town.streets.size == 2
 }
 
 test "a bad row or cell is reported before a spelling" {
@@ -296,7 +301,7 @@ test "empty rows make no difference, wherever they are and whatever their length
   drafts = without_slips(drawn)
   first = drafts.first() else return
   file = file_of(drafts, if has_semicolons { ';' } else { ',' }, seed)
-  town = parse(file, first.to.written, 2.5)
+  town = parse(file, first.to.written, 2.5).town
 
   var lines = file.lines().map(line => Text(line))
   for row in empty_rows {
@@ -304,7 +309,7 @@ test "empty rows make no difference, wherever they are and whatever their length
     lines.insert(Int(row.position) % (lines.size + 1), line)
   }
 
-  expect parse(lines.join("\n"), first.to.written, 2.5) == town
+  expect parse(lines.join("\n"), first.to.written, 2.5).town == town
 }
 
 type QuotePlace = before | behind | instead
@@ -332,8 +337,8 @@ test "wherever quote marks stray, a file is refused or has a street for each lin
       }
     }
 
-    town = parse(cells.map(row => row.join(",")).join("\n"), "A", 2.5) catch _ { continue }
-    expect town.streets.size == lines.size - 1
+    file = parse(cells.map(row => row.join(",")).join("\n"), "A", 2.5) catch _ { continue }
+    expect file.town.streets.size == lines.size - 1
   }
 }
 
@@ -345,7 +350,7 @@ test "every row reaches the town as it was written" (
   drafts = without_slips(drawn)
   station = drafts.last()?.to else return
   file = file_of(drafts, if has_semicolons { ';' } else { ',' }, seed)
-  town = parse(file, station.written, 2.5)
+  town = parse(file, station.written, 2.5).town
 
   var places = List<Place>()  // in the spelling that comes first
   for place in drafts.flat_map(draft => [draft.from, draft.to]) {
