@@ -923,3 +923,67 @@ test "a run that prints no plan gives no warning" with scenarios {
       == "hydrants: no tour passed the checks, which is a bug\n"
   })
 }
+
+const semicolon_header = "street;from;to;meters;one_way;max_width;inspect;notes\n"
+
+test "a note with a phone number on its second line doesn't cost a file its plan" with scenarios {
+  rows = """
+    Prat;Cuartel;Plaza;120;no;;yes;"Llamar antes
+    912345678"
+    Colón;Plaza;Escuela;140;no;2,8;yes;
+    Lautaro;Escuela;Posta;140;no;2,8;yes;
+    """
+  with_file(semicolon_header + rows, () => {
+    expect run_command(usual_arguments) == CommandResult {
+      stdout: """
+        Start at Cuartel.
+        1.  120 m  INSPECT  Take Prat to Plaza
+        2.  140 m  INSPECT  Take Colón to Escuela
+        3.  140 m  INSPECT  Take Lautaro to Posta
+        4.  140 m  drive    Turn around onto Lautaro to Escuela
+        5.  140 m  drive    Take Colón to Plaza
+        6.  120 m  drive    Take Prat to Cuartel
+        Finish at Cuartel.
+
+        Inspects 3 of 3 listed streets.
+
+        Tour           Total  Inspecting  Connecting  Repeated
+        nearest-first  800 m       400 m       400 m     400 m
+        balanced       800 m       400 m       400 m     400 m
+        The turn list follows the balanced tour. The other is just as long.
+
+        """,
+      stderr: warnings([2]),
+    }
+  })
+}
+
+test "notes with a comma on every line don't cost a file its plan" with scenarios {
+  rows = """
+    Prat;Cuartel;Plaza;120;no;;yes;"Grifo roto, avisar
+    Revisar, pintar"
+    Colón;Plaza;Escuela;140;no;;yes;"Sin tapa, avisar
+    Revisar, pintar"
+    """
+  with_file(semicolon_header + rows, () => {
+    expect run_command(usual_arguments) == CommandResult {
+      stdout: """
+        Start at Cuartel.
+        1.  120 m  INSPECT  Take Prat to Plaza
+        2.  140 m  INSPECT  Take Colón to Escuela
+        3.  140 m  drive    Turn around onto Colón to Plaza
+        4.  120 m  drive    Take Prat to Cuartel
+        Finish at Cuartel.
+
+        Inspects 2 of 2 listed streets.
+
+        Tour           Total  Inspecting  Connecting  Repeated
+        nearest-first  520 m       260 m       260 m     260 m
+        balanced       520 m       260 m       260 m     260 m
+        The turn list follows the balanced tour. The other is just as long.
+
+        """,
+      stderr: warnings([2, 4]),
+    }
+  })
+}

@@ -105,6 +105,14 @@ test "a note may have several lines" {
   expect refusal("notes,{header}\"ripio, cuesta\nperro bravo\",Prat,A,B,1,no,,yes\n") is none
 }
 
+test "a note may end in a line with no letters, above notes that have another separator" {
+  (own, other) = each((",", ";"), (";", ","), ("\t", ","), ("|", ";"))
+  file = header.replace("\n", ",notes\n")
+    + "Prat,A,B,1,no,,yes,\"Llamar antes\n{each("912345678", "")}\"\n"
+    + "Colón,B,C,1,no,,yes,roto/ avisar\nLautaro,C,D,1,no,,yes,sin tapa/ avisar\n"
+  expect refusal(file.replace(",", own).replace("/", other)) is none
+}
+
 test "two rows with the same ends are two streets, if a turn list can tell them apart" {
   other = each(
     "E,Colón,A,B,100,yes,,yes",
