@@ -183,7 +183,7 @@ const draft_columns: List<Text> = [
 
 const compass_points: List<Text> = ["N", "NE", "E", "SE", "S", "SW", "W", "NW"]
 
-fn Draft.cells(self) -> List<Text> {
+fn Draft.cells(self, note: Str) -> List<Text> {
   mark = if @has_decimal_comma { "," } else { "." }
   width: Text = @max_width.map(cm => "{cm / 100}{mark}{(cm % 100).zero_pad(2)}") else ""
   heading: Text = @heading.map(point => compass_points[Int(point)]) else ""
@@ -196,20 +196,20 @@ fn Draft.cells(self) -> List<Text> {
     width,
     @inspect.written,
     heading,
-    "no",
+    note,
   ]
 }
 
 // Writes a file whose columns are in an order that depends on the seed.
-fn file_of(drafts: [Draft], separator: csv.Separator, seed: u64) -> Text {
+fn file_of(drafts: [Draft], separator: csv.Separator, seed: u64, notes: [Text] = []) -> Text {
   var order = List.filled_by(draft_columns.size, column => column), rng = random.new(seed)
   rng.shuffle(edit order)
 
   var writer = csv.Writer.for_programs(separator)
   writer.write_row(order.map(column => draft_columns[column]))
-  for draft in drafts {
+  for index, draft in drafts {
     if draft.follows_empty_row { writer.write_row(order.map(_ => "")) }
-    cells = draft.cells()
+    cells = draft.cells(notes.get(index) else "no")
     writer.write_row(order.map(column => cells[column]))
   }
 
@@ -318,6 +318,65 @@ test "empty rows make no difference, wherever they are and whatever their length
   }
 
   expect parse(lines.join("\n"), first.to.written, 2.5).town == town
+}
+
+table Mark  | separator: csv.Separator {
+  comma     | ','
+  semicolon | ';'
+  tab       | '\t'
+  bar       | '|'
+}
+
+table Word | written: Str {
+  nothing  | ""
+  letters  | "roto"
+  digits   | "912345678"
+  quote    | "\""
+  column   | "street"
+}
+
+table LineEnd | written: Str {
+  lf          | "\n"
+  crlf        | "\r\n"
+  cr          | "\r"
+}
+
+data NoteLine { words: List<Word>, end: LineEnd }
+data Note { lines: List<NoteLine>, last_line: List<Word> }
+
+// With a mark between its words, a note looks like rows that have that separator.
+fn Note.text(self, mark: Mark) -> Text {
+  @lines.map(line => joined(line.words, mark) + line.end.written).join("")
+    + joined(@last_line, mark)
+}
+
+fn joined(words: [Word], mark: Mark) -> Text {
+  words.map(word => word.written).join("{Char(mark.separator)}")
+}
+
+test "what the notes say never changes the town, unless they look like stray quotes" (
+  drawn: List<Draft>,
+  drawn_notes: [Note; 3],
+  seed: u64,
+) {
+  (own, in_notes) = (each(Mark.all), each(Mark.all))
+  drafts = without_slips(drawn)
+  station = drafts.first()?.to else return
+  notes = List.filled_by(drafts.size, index => drawn_notes[index % 3].text(in_notes))
+  file = file_of(drafts, own.separator, seed, notes)
+
+  looks_stray = any index in 0..drafts.size {
+    cells = drafts[index].cells(notes[index])
+    not drawn_notes[index % 3].lines.is_empty()
+      and cells.join("").count("{Char(own.separator)}") >= cells.size - 1
+  }
+
+  if looks_stray {
+    expect parse(file, station.written, 2.5) fails :run_on(:row(_))
+  } else {
+    plain = parse(file_of(drafts, ',', seed), station.written, 2.5)
+    expect parse(file, station.written, 2.5).town == plain.town
+  }
 }
 
 type QuotePlace = before | behind | instead
