@@ -26,6 +26,8 @@
 12. The truck is never sent along a closed street.
 13. Without `--closed`, no street is closed, and the town is planned for just as it was read.
 14. No plan is printed from a row that might hide another without a warning that gives its line.
+15. What a properly quoted note says never changes the plan. Nor does it cost the file its plan,
+    apart from the refusal of stray quotes.
 
 ## Other rules
 - The comparison gives both Connecting and Repeated. The tour is chosen by its total.
@@ -66,7 +68,8 @@
 - Sí and si mean yes, and the headings O, SO and NO mean W, SW and NW.
 - A blank one_way or inspect is refused. Empty rows and unknown columns are ignored, but two
   columns with the same name are refused.
-- Cells may also be separated by tabs or bars.
+- The separator is the one that gives the header the most of the required columns.
+- A row with a note and nothing else isn't empty, so it's refused for its blank street.
 - The header is the first row that isn't empty, and has to be on one line. A lone CR inside its
   quotes is treated as in any other row.
 - An empty row with a line break inside quotes gets the warning too.

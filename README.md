@@ -101,9 +101,9 @@ grow with all the passes of all the outings, so a one-way ring of 7,000 streets 
 driven once for each of them takes 13 seconds and 3 GB.
 
 ## The street file
-It's a UTF-8 CSV file, with commas or semicolons. Each row is one *street*, which means the stretch
-between two junctions, so a long avenue has many rows. Include the streets that aren't due, since the
-truck may need them. Enter each one once.
+It's a UTF-8 CSV file, with commas, semicolons, tabs or bars. Each row is one *street*, which means
+the stretch between two junctions, so a long avenue has many rows. Include the streets that aren't
+due, since the truck may need them. Enter each one once.
 
 | Column | Holds |
 |-|-|
@@ -116,10 +116,12 @@ truck may need them. Enter each one once.
 | heading | N, NE, E, SE, S, SW, W or NW, going from `from` to `to`. It may be blank or left out, and then the turn list can't say left or right |
 
 ### Notes and quote marks
-Other columns, such as one for notes, are ignored. A quoted cell may have several lines. But two
-stray quote marks look just the same, and hide the rows between them. So whenever a plan is printed,
-each row with a line break inside a cell gets a warning on standard error, in the file's order, with
-the line where it starts. The report and the exit code don't change.
+Other columns are ignored, and what a properly quoted note says never changes the plan.
+
+A quoted cell may have several lines. But two stray quote marks look just the same, and hide the
+rows between them. So whenever a plan is printed, each row with a line break inside a cell gets a
+warning on standard error, in the file's order, with the line where it starts. The report and the
+exit code don't change.
 
     hydrants: town.csv: line 2: this row has a line break inside quotes, so check that it hides no street
 
@@ -173,7 +175,7 @@ there is one.
 
 Stet's libraries say what a row, a cell, a number and the same name are. To them, two lines that
 stray quote marks have joined are one row, so noticing that a street was lost that way is only
-tested. So are guessing the separator and reading the headings.
+tested. So are finding the separator and reading the headings.
 
 **The truck is never sent along a closed street** (src/closures.stet and src/main.stet).
 - Neither the chosen tour nor any of its outings goes along a street whose name is the same as a
@@ -213,8 +215,10 @@ help.
 ## What's only tested
 Most of these are compared with plain models, on generated towns. Those range from six junctions to
 grids with diagonals, loops, doubled streets, blank headings and lengths at the limit.
-- That a good file is accepted, in any order of columns and with either separator, that its headings
-  are read, and what's said about a bad one.
+- That a good file is accepted, in any order of columns and with any of the four separators, that its
+  headings are read, and what's said about a bad one.
+- That a properly quoted note never changes the plan, and only gets a file refused if it looks like
+  stray quotes.
 - That the slips are reported in order, with the right names and lines, and that every further
   spelling is.
 - That stray quote marks can't hide a row that has all its cells. One that's short can be

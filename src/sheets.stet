@@ -11,13 +11,16 @@ pub data Row { line: Size, cells: List<Text> }
 pub type RunOn = header(line: Size) | row(line: Size)
 
 // Leaves out the empty rows, and takes the first of the others as the header. Fails unless every
-// row has a cell for each column, and no two columns have the same name.
-pub fn read(text: Str) -> Sheet {
-  claim if succeeds { is_sheet_of(filled(split(text)), result) }
+// row has a cell for each column, and no two columns have the same name. The `expected` columns
+// only serve to find the separator.
+pub fn read(text: Str, expected: [Text]) -> Sheet {
+  claim if succeeds {
+    is_sheet_of(filled(split(text, separator_of(text, expected))), result)
+  }
 
-  var rows = split(text)
+  var rows = split(text, separator_of(text, expected))
   suspect_lines = rows.filter(row => has_line_break(row.cells)).map(row => row.line)
-  rows.retain(row => not row.cells.all(cell => cell.is_blank()))
+  rows.retain(row => not is_empty(row.cells))
   if rows.is_empty() { return Sheet { columns: [], rows, suspect_lines } }
 
   columns = column_names(rows.remove(0))
@@ -27,6 +30,8 @@ pub fn read(text: Str) -> Sheet {
 
   Sheet { columns, rows, suspect_lines }
 }
+
+fn is_empty(cells: [Text]) -> Bool { cells.all(cell => cell.is_blank()) }
 
 fn column_names(header: Row) -> List<Text> {
   if header.cells.any(cell => cell.has('\n')) { fail RunOn.header(header.line) }
@@ -40,15 +45,14 @@ fn column_names(header: Row) -> List<Text> {
   names
 }
 
-fn split(text: Str) -> List<Row> {
-  spec table = csv.table_of(csv.without_bom(text, true), separator_of(text))
+fn split(text: Str, separator: csv.Separator) -> List<Row> {
+  spec table = csv.table_of(csv.without_bom(text, true), separator)
 
   // No row or cell is dropped, added or moved.
   claim if succeeds {
     result.size == table.size and every i, row in result { are_same_cells(row.cells, table[i]) }
   }
 
-  separator = separator_of(text)
   var reader = csv.reader(text, separator), rows = List<Row>()
   while reader.next() {
     invariant rows.size <= table.size
@@ -71,8 +75,33 @@ fn runs_on(cells: [Text], separator: csv.Separator) -> Bool {
 
 fn has_line_break(cells: [Text]) -> Bool { cells.any(cell => cell.has('\n') or cell.has('\r')) }
 
+// The header decides, since notes can look like rows with any separator. In a tie, a quoted cell
+// decides, as it's only legal beside the true separator, and failing that the guess does.
+fn separator_of(text: Str, expected: [Text]) -> csv.Separator {
+  candidates: List<csv.Separator> = [guess_separator(text), ',', ';', '\t', '|']
+  candidates.max_by(
+    separator => (columns_found(text, separator, expected), is_csv(text, separator))
+  ) else panic("there are five")
+}
+
+// How many of the expected columns the header has, if it's split at this separator.
+fn columns_found(text: Str, separator: csv.Separator, expected: [Text]) -> Int {
+  var reader = csv.reader(text, separator)
+  while reader.next() catch _ { false } {
+    if is_empty(reader.row) { continue }
+    return expected.count(column => reader.row.any(cell => unicode.name_key(cell) == column))
+  }
+
+  0
+}
+
+fn is_csv(text: Str, separator: csv.Separator) -> Bool {
+  _ = csv.rows(text, separator) catch _ { return false }
+  true
+}
+
 // Empty rows would mislead the guess. The header has letters in it, and so does each street.
-fn separator_of(text: Str) -> csv.Separator {
+fn guess_separator(text: Str) -> csv.Separator {
   csv.guess_separator(
     text.lines().filter(line => line.bytes.any(byte => byte.is_letter())).join("\n")
   )

@@ -67,7 +67,11 @@ const required_columns: List<Text> = [
 pub fn parse(bytes: [u8], station_name: Str, truck_width: Width) -> StreetFile {
   claim if succeeds {
     bytes.utf8() is some(text)
-      and file_rules.describes(sheets.read(text), result.town.junctions, result.town.streets)
+      and file_rules.describes(
+        sheets.read(text, required_columns),
+        result.town.junctions,
+        result.town.streets,
+      )
   }
 
   claim if succeeds {
@@ -80,7 +84,7 @@ pub fn parse(bytes: [u8], station_name: Str, truck_width: Width) -> StreetFile {
   claim if succeeds { lookalikes.are_absent(result.town.streets) }
 
   text = bytes.utf8() else fail Problem.not_utf8
-  sheet = sheets.read(text) catch e {
+  sheet = sheets.read(text, required_columns) catch e {
     match e {
       csv.ParseError(error) => fail Problem.bad_csv(error)
       sheets.RunOn(run_on) => fail Problem.run_on(run_on)

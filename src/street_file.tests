@@ -113,6 +113,22 @@ test "a note may end in a line with no letters, above notes that have another se
   expect refusal(file.replace(",", own).replace("/", other)) is none
 }
 
+const misleading_rows = "Prat;A;B;1;no;;yes;\"roto, avisar\nrevisar, pintar\"\n"
+  + "Colón;B;C;1;no;;yes;\"sin tapa, avisar\nrevisar, pintar\"\n"
+
+test "a missing column is named, whatever the notes say" {
+  expect refusal("street;from;to;meters;one_way;width;inspect;notes\n{misleading_rows}")
+    == "there's no column named max_width"
+  expect refusal("calle;desde;hasta;metros;sentido;ancho;revisar;notas\n{misleading_rows}")
+    == "there's no column named street"
+}
+
+test "a column's name may have other separators in it, and even a whole header" {
+  name = each("notes,,,,,,,,,", "notes,{header.trim()}")
+  expect refusal("street;from;to;meters;one_way;max_width;inspect;{name}\n{misleading_rows}")
+    is none
+}
+
 test "two rows with the same ends are two streets, if a turn list can tell them apart" {
   other = each(
     "E,Colón,A,B,100,yes,,yes",
