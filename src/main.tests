@@ -987,3 +987,23 @@ test "notes with a comma on every line don't cost a file its plan" with scenario
     }
   })
 }
+
+test "a width of 100 m or more is refused, as an unreadable one is" with scenarios {
+  width = each("220", "100")
+  with_streets(
+    "Prat,Cuartel,Plaza,120,no,,yes,E\nPasaje Sur,Plaza,Caleta,60,no,{width},yes,S",
+    () => {
+      expect run_command(usual_arguments)
+        == refused("town.csv: line 3: max_width must be blank, or meters such as 2.45")
+      expect run_command("town.csv --station Cuartel --truck-width {width}")
+        == refused("--truck-width must be meters, such as 2.45")
+    },
+  )
+}
+
+test "a width of 99.99 m is accepted" with scenarios {
+  with_streets("Prat,Cuartel,Plaza,120,no,99.99,yes,E", () => {
+    result = run_command("town.csv --station Cuartel --truck-width 99,99")
+    expect result.stdout.contains("Inspects 1 of 1 listed street.")
+  })
+}
