@@ -26,8 +26,12 @@ pub spec fn are_distinct(junctions: [Text]) -> Bool {
   }
 }
 
-pub spec fn is_width(text: Str, width: Width) -> Bool {
-  Meters.read(text.replace(",", ".")) is some(meters) and meters.units == width.units
+pub spec fn is_width(text: Str, width: Width) -> Bool { centimeters(text) == width.units }
+
+// What a written width comes to, or none if no street or truck could be that many meters wide.
+pub spec fn centimeters(text: Str) -> Int? {
+  meters = Meters.read(text.replace(",", ".")) else return none
+  if 1 <= meters.units <= 9999 { meters.units } else { none }
 }
 
 pub spec fn has_ends(columns: [Text], row: Row, junctions: [Text], street: Street) -> Bool {

@@ -116,6 +116,7 @@ pub fn parse(bytes: [u8], station_name: Str, truck_width: Width) -> StreetFile {
 // Reads meters, with a decimal point or a decimal comma.
 pub fn parse_width(text: Str) -> Width? {
   claim if result is some(width) { file_rules.is_width(text, width) }
+  claim if result is none { file_rules.centimeters(text) is none }
 
   Width.of(try Meters.read(text.replace(",", ".")))
 }
