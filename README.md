@@ -115,6 +115,8 @@ due, since the truck may need them. Enter each one once.
 | inspect | yes if it's listed for hydrant checks, or else no |
 | heading | N, NE, E, SE, S, SW, W or NW, going from `from` to `to`. It may be blank or left out, and then the turn list can't say left or right |
 
+A width of 100 or more is refused, here or in `--truck-width`, since it's probably in centimeters.
+
 ### Notes and quote marks
 Other columns are ignored, and what a properly quoted note says never changes the plan.
 
@@ -164,6 +166,7 @@ or closed.
 **The town is the one in the file** (src/file_rules.stet).
 - Each row below the header that isn't empty becomes one street, with the name, ends, length,
   direction, width limit and listing that are written in it. Only a blank max_width means no limit.
+- Each width limit, and the truck's width, is from 0.01 to 99.99 m.
 - Streets meet exactly where their ends have the same name, apart from case and outer spaces.
 - The station, the truck's width, the minutes and the paces are those on the command line.
 - No two junctions have nearly the same name (src/spellings.stet).

@@ -1,8 +1,8 @@
 // The streets of a town, and the rules of the road for one truck.
 
 pub type Meters = Decimal(2)
-pub type Width = Meters where it > 0
-pub type Length = u32 where it > 0  // in meters
+pub type Width = Meters where 0 < it < 100  // More than that was surely meant as centimeters.
+pub type Length = u32 where it > 0          // in meters
 
 // The points of the compass, clockwise.
 pub type Heading = north | northeast | east | southeast | south | southwest | west | northwest
