@@ -395,6 +395,32 @@ test "what the notes say never changes the town, unless they look like stray quo
   }
 }
 
+const marks = "\"'-–_.,;?¿*/#=+°´”\u{3003}→🚒 \u{a0}\u{ad}\u{200b}\u{301}\u{1b}\u{3164}"
+const letters_and_digits = "aZÑøЖλ街ب07٣７"
+
+test "a street, from or to is a name exactly if it has a letter or a digit" (
+  drawn_marks: List<u8>,
+  letter: u8?,
+  position: u8,
+) {
+  (index, column) = each((0, "street"), (1, "from"), (2, "to"))
+  var chars = drawn_marks.map(number => char_from(marks, number))
+  if letter is some(number) {
+    chars.insert(Int(position) % (chars.size + 1), char_from(letters_and_digits, number))
+  }
+
+  var cells: List<Text> = ["Prat", "B", "C", "1", "no", "", "no"]
+  cells[index] = chars.join("")
+  var writer = csv.Writer.for_programs(',')
+  writer.write_row(cells)
+  expect refusal("{header}Colón,A,D,1,no,,no\n{writer.take_text()}")
+    == if letter is none { some("line 3: {column} must be a name") } else { none }
+}
+
+fn char_from(choices: Str, number: u8) -> Text {
+  "{choices.char_list()[Int(number) % choices.char_count()]}"
+}
+
 type QuotePlace = before | behind | instead
 data StrayQuote { line: u8, place: QuotePlace }
 
