@@ -55,6 +55,8 @@
 - A truck that's exactly as wide as a street's limit may use it.
 - A width has at most two decimal places, after a point or a comma. Further zeros are ignored.
 - A length is from 1 to 4,294,967,295 meters.
+- The letters and digits that make a name are Unicode's letters and decimal digits, apart from the
+  invisible ones. So º is a name, but ½ and the single character Ⅳ aren't.
 - Junction names that differ only in case, or in spaces at either end, are the same junction. The
   first spelling in the file is the one that's printed.
 - An accent is any mark that Unicode can split off a Latin, Greek or Cyrillic letter, so ü counts as

@@ -115,6 +115,9 @@ due, since the truck may need them. Enter each one once.
 | inspect | yes if it's listed for hydrant checks, or else no |
 | heading | N, NE, E, SE, S, SW, W or NW, going from `from` to `to`. It may be blank or left out, and then the turn list can't say left or right |
 
+A street, from or to needs a letter or a digit, of any alphabet. So `Ñ` and `7` are names, but a
+ditto mark or `-` is refused, as a blank is.
+
 A width of 100 or more is refused, here or in `--truck-width`, since it's probably in centimeters.
 
 ### Notes and quote marks
@@ -220,6 +223,7 @@ Most of these are compared with plain models, on generated towns. Those range fr
 grids with diagonals, loops, doubled streets, blank headings and lengths at the limit.
 - That a good file is accepted, in any order of columns and with any of the four separators, that its
   headings are read, and what's said about a bad one.
+- That a name with no letter or digit is refused.
 - That a properly quoted note never changes the plan, and only gets a file refused if it looks like
   stray quotes.
 - That the slips are reported in order, with the right names and lines, and that every further

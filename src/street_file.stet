@@ -199,8 +199,13 @@ fn bad_cell(cells: Cells, column: Str, expected: Str) -> Problem {
 
 fn read_name(cells: Cells, column: Str) -> Text {
   name = read_cell(cells, column)
-  if name.is_blank() { fail bad_cell(cells, column, "a name") }
+  if not name.char_list().any(is_letter_or_digit) { fail bad_cell(cells, column, "a name") }
   name
+}
+
+// Unicode counts a few invisible fillers as letters.
+fn is_letter_or_digit(char: Char) -> Bool {
+  (unicode.is_letter(char) or unicode.is_digit(char)) and not unicode.is_default_ignorable(char)
 }
 
 fn read_length(cells: Cells, column: Str) -> Length {

@@ -396,7 +396,7 @@ test "what the notes say never changes the town, unless they look like stray quo
 }
 
 const marks = "\"'-–_.,;?¿*/#=+°´”\u{3003}→🚒 \u{a0}\u{ad}\u{200b}\u{301}\u{1b}\u{3164}"
-const letters_and_digits = "aZÑøЖλ街ب07٣７"
+const letters_and_digits = "qZÑøЖλ街ب07٣７"
 
 test "a street, from or to is a name exactly if it has a letter or a digit" (
   drawn_marks: List<u8>,
