@@ -180,8 +180,12 @@ Those last two are checked on every run, and each check is proved to find such a
 there is one.
 
 Stet's libraries say what a row, a cell, a number and the same name are. To them, two lines that
-stray quote marks have joined are one row, so noticing that a street was lost that way is only
-tested. So are finding the separator and reading the headings.
+stray quote marks have joined are one row. Finding the separator and reading the headings are only
+tested.
+
+**A row that might hide another gets a warning** (src/sheets.stet and src/main.stet). No plan is
+printed until there's been one for each row with an LF or a CR inside a cell. How the lines are
+numbered, and what the warning says, are only tested.
 
 **The truck is never sent along a closed street** (src/closures.stet and src/main.stet).
 - Neither the chosen tour nor any of its outings goes along a street whose name is the same as a
@@ -228,8 +232,8 @@ grids with diagonals, loops, doubled streets, blank headings and lengths at the 
   stray quotes.
 - That the slips are reported in order, with the right names and lines, and that every further
   spelling is.
-- That stray quote marks can't hide a row that has all its cells. One that's short can be
-  hidden, but the row that hides it gets a warning.
+- That stray quote marks can't hide a row that has all its cells. They can hide one that's short.
+- That each warning is given once, in order, and only for a row with a line break inside a cell.
 - That both planners do come up with a valid tour, and that the connections balance each junction as
   cheaply as their directions allow. If the C module crashes, or misses a drive that the balanced
   planner needs, the command stops with no turn list.

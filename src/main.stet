@@ -91,6 +91,13 @@ claim before report.of_outings(town, _, plan) {
   }
 }
 
+// No plan is printed from a row that might hide another, until there's been a warning of its line.
+claim before Console.print(_) {
+  every street_file.parse(_, _, _) returned parsed {
+    every line in parsed.suspect_lines { warn(_, line) returned _ }
+  }
+}
+
 // These two print help.
 claim never uses Console.print except [Console.print, cli.read, cli.report]
 
@@ -131,6 +138,8 @@ fn read_budget(options: Options) -> Budget? {
 }
 
 fn warn(file: cli.File, suspect_line: Size) {
+  claim Log.line.calls.size == 1
+
   log("{file.text()}: {street_file.warning(suspect_line)}")
 }
 
@@ -142,8 +151,9 @@ fn run(options: Options) {
   truck_width = street_file.parse_width(options.truck_width)
     else fail Failure.bad_input(["--truck-width must be meters, such as 2.45"])
   limit = read_budget(options)
-  file = read_streets(options.streets, options.station, truck_width)
-  town = close_streets(file.town, options)
+  StreetFile { town: as_read, suspect_lines } =
+    read_streets(options.streets, options.station, truck_width)
+  town = close_streets(as_read, options)
   text = if limit is some(budget) {
     plan = sundays.make(town, budget) else fail Failure.no_valid_tour
     report.of_outings(town, budget, plan)
@@ -153,7 +163,12 @@ fn run(options: Options) {
   }
 
   // The warnings go first, since a closed pipe ends the program as it prints.
-  for line in file.suspect_lines { warn(options.streets, line) }
+  for done, line in suspect_lines {
+    invariant every earlier in suspect_lines[..done] { warn(_, earlier) returned _ }
+
+    warn(options.streets, line)
+  }
+
   Console.print(text.trim_suffix("\n"))
 }
 

@@ -18,6 +18,12 @@ pub fn read(text: Str, expected: [Text]) -> Sheet {
     is_sheet_of(filled(split(text, separator_of(text, expected))), result)
   }
 
+  claim if succeeds {
+    every row in split(text, separator_of(text, expected)) {
+      if might_hide_another(row) { result.suspect_lines.has(row.line) }
+    }
+  }
+
   var rows = split(text, separator_of(text, expected))
   suspect_lines = rows.filter(row => has_line_break(row.cells)).map(row => row.line)
   rows.retain(row => not is_empty(row.cells))
@@ -105,6 +111,10 @@ fn guess_separator(text: Str) -> csv.Separator {
   csv.guess_separator(
     text.lines().filter(line => line.bytes.any(byte => byte.is_letter())).join("\n")
   )
+}
+
+spec fn might_hide_another(row: Row) -> Bool {
+  any cell in row.cells { cell.bytes.has('\n') or cell.bytes.has('\r') }
 }
 
 spec fn filled(rows: [Row]) -> [Row] {

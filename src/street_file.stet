@@ -80,6 +80,11 @@ pub fn parse(bytes: [u8], station_name: Str, truck_width: Width) -> StreetFile {
       and result.town.truck_width == truck_width
   }
 
+  claim if succeeds {
+    bytes.utf8() is some(text)
+      and result.suspect_lines == sheets.read(text, required_columns).suspect_lines
+  }
+
   claim if succeeds { spellings.are_unmistakable(result.town.junctions) }
   claim if succeeds { lookalikes.are_absent(result.town.streets) }
 
