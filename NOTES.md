@@ -1,10 +1,7 @@
 # Notes
 
 ## Open questions
-- Should a listed street that's closed be named? The ticket for `--closed` plans "as if the closed
-  rows weren't in the file", which would drop it from the report, but SPEC.md and rule 2 have every
-  listed street inspected or named. For now it's counted as listed, and named under "Out of reach"
-  with the reason `closed`.
+None.
 
 ## Rules that must always hold
 1. Every listed street that the truck can reach, and come back from, is inspected exactly once.

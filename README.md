@@ -49,7 +49,8 @@ same](#slips-of-typing), so `--closed maipu` closes Maipú and Maipu, but not Ma
 
 Both tours, and any outings, are planned as if those rows weren't in the file. The truck may still
 cross the street at a junction. If all of the station's streets are closed, it stays there. A closed
-row that's listed is named among those out of reach, so that its hydrants aren't forgotten.
+row that's listed still counts as listed, and is named among those out of reach, so that its hydrants
+aren't forgotten.
 
     $ tmp/main examples/village.csv --station Cuartel --truck-width 2.5 --closed "los aromos"
     ...
@@ -155,6 +156,15 @@ Two names are *nearly the same* if they're equal once you:
 
 Nothing else is ignored. So other misspellings, and a block that's entered twice with different
 headings, aren't noticed, and can still give a wrong plan.
+
+### Limits
+- Each dead end needs its own name. Two that are called "sin salida" are one junction.
+- A corner needs the same name in every row, so "Prat / Colón" isn't "Colón / Prat".
+- `--closed Maipú` leaves Av. Maipú open.
+- A block that's entered from both ends with the same heading isn't noticed, nor is `22` typed for
+  2.2.
+- A heading of `no` means northwest.
+- The order of the rows, and of a row's ends, can change the tour and the number of outings.
 
 ## What's proved
 These hold for every run that prints a report. They don't say that a run gets that far, so a good
