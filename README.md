@@ -239,7 +239,7 @@ grids with diagonals, loops, doubled streets, blank headings and lengths at the 
   headings are read, and what's said about a bad one.
 - That a name with no letter or digit is refused.
 - That a properly quoted note never changes the plan, and only gets a file refused if it looks like
-  stray quotes.
+  stray quotes. test/city.py puts a note of two lines on each of 7,000 streets.
 - That the slips are reported in order, with the right names and lines, and that every further
   spelling is.
 - That stray quote marks can't hide a row that has all its cells. They can hide one that's short.

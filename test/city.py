@@ -1,6 +1,6 @@
 #!/usr/bin/env python3
 """Runs the built program on grid cities, and follows each printed turn list as a driver would.
-It runs the large city with --minutes and --closed too.
+It runs the large city with --minutes, with --closed and with notes too.
 
 An argument sets how many junctions there are on each side of the large city.
 """
@@ -25,6 +25,9 @@ def label(junction):
     return "%d-%d" % junction
 
 
+COMMAND = [os.environ["PROGRAM"], "city.csv", "--station", label(STATION), "--truck-width", "2.5"]
+
+
 def make_city(side, listed_share, seed):
     """Half of the avenues are one-way, in alternating directions. The edge is open both ways."""
     rng = random.Random(seed)
@@ -39,7 +42,7 @@ def make_city(side, listed_share, seed):
                              rng.random() < listed_share)
 
 
-def run_program(streets, *options):
+def write_city(streets):
     compass = {step: name[0] for name, step in HEADINGS.items()}
     answer = {True: "yes", False: "no"}
     with open("city.csv", "w") as file:
@@ -48,8 +51,11 @@ def run_program(streets, *options):
             heading = compass[s.end[0] - s.start[0], s.end[1] - s.start[1]]
             print(s.name, label(s.start), label(s.end), s.meters, answer[s.is_one_way],
                   "2.4" if s.is_narrow else "", answer[s.is_listed], heading, sep=",", file=file)
-    arguments = ["city.csv", "--station", label(STATION), "--truck-width", "2.5", *options]
-    return subprocess.check_output([os.environ["PROGRAM"], *arguments], text=True)
+
+
+def run_program(streets, *options):
+    write_city(streets)
+    return subprocess.check_output([*COMMAND, *options], text=True)
 
 
 def reached(links):
@@ -209,6 +215,22 @@ def check_closed(streets, closed, *options):
         for s in streets if s.name in closed and s.is_listed]
 
 
+def check_notes(streets, report):
+    """A note of two lines on every row has to leave the report alone, and get a warning each."""
+    write_city(streets)
+    with open("city.csv") as file:
+        header, *rows = file.read().replace(",", ";").splitlines()
+    with open("city.csv", "w") as file:
+        print(header, "notes", sep=";", file=file)
+        for row in rows:
+            print(row, '"Grifo roto, avisar\nRevisar, pintar"', sep=";", file=file)
+    result = subprocess.run(COMMAND, capture_output=True, text=True, check=True)
+    assert result.stdout == report
+    assert result.stderr.splitlines() == [
+        f"hydrants: city.csv: line {2 + 2 * index}: this row has a line break inside quotes, "
+        "so check that it hides no street" for index in range(len(rows))]
+
+
 winners = set()
 for seed in range(40):
     streets = list(make_city(10, 0.1, seed))
@@ -221,6 +243,7 @@ city = check(list(make_city(SIDE, 0.4, 1)))
 assert city.winner == "balanced"
 assert city.new_connecting < 0.75 * city.old_connecting, "it should save a quarter of that distance"
 print(city.report.split("\n\n")[-1], end="")
+check_notes(list(make_city(SIDE, 0.4, 1)), city.report)
 
 # Sundays of four hours, and then inspections so slow that no outing has room for a second street.
 outings, too_far = check_outings(list(make_city(SIDE, 0.4, 1)), 240, 30, 3)
