@@ -1,7 +1,8 @@
 # Notes
 
 ## Open questions
-None.
+- Should a row that has a note and nothing else be ignored? Rule 15 could be read that way, but it
+  may be a street whose cells were never filled in. For now it's refused for its blank street.
 
 ## Rules that must always hold
 1. Every listed street that the truck can reach, and come back from, is inspected exactly once.
@@ -68,7 +69,6 @@ None.
 - A blank one_way or inspect is refused. Empty rows and unknown columns are ignored, but two
   columns with the same name are refused.
 - The separator is the one that gives the header the most of the required columns.
-- A row with a note and nothing else isn't empty, so it's refused for its blank street.
 - The header is the first row that isn't empty, and has to be on one line. A lone CR inside its
   quotes is treated as in any other row.
 - An empty row with a line break inside quotes gets the warning too.

@@ -49,8 +49,8 @@ same](#slips-of-typing), so `--closed maipu` closes Maipú and Maipu, but not Ma
 
 Both tours, and any outings, are planned as if those rows weren't in the file. The truck may still
 cross the street at a junction. If all of the station's streets are closed, it stays there. A closed
-row that's listed still counts as listed, and is named among those out of reach, so that its hydrants
-aren't forgotten.
+row that's listed still counts as listed, and is named among those out of reach, so that its
+hydrants aren't forgotten.
 
     $ tmp/main examples/village.csv --station Cuartel --truck-width 2.5 --closed "los aromos"
     ...
@@ -235,8 +235,8 @@ help.
 ## What's only tested
 Most of these are compared with plain models, on generated towns. Those range from six junctions to
 grids with diagonals, loops, doubled streets, blank headings and lengths at the limit.
-- That a good file is accepted, in any order of columns and with any of the four separators, that its
-  headings are read, and what's said about a bad one.
+- That a good file is accepted, in any order of columns and with any of the four separators, that
+  its headings are read, and what's said about a bad one.
 - That a name with no letter or digit is refused.
 - That a properly quoted note never changes the plan, and only gets a file refused if it looks like
   stray quotes. test/city.py puts a note of two lines on each of 7,000 streets.

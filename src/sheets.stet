@@ -40,6 +40,7 @@ pub fn read(text: Str, expected: [Text]) -> Sheet {
 fn is_empty(cells: [Text]) -> Bool { cells.all(cell => cell.is_blank()) }
 
 fn column_names(header: Row) -> List<Text> {
+  // A lone CR only gets a warning here, as in any other row.
   if header.cells.any(cell => cell.has('\n')) { fail RunOn.header(header.line) }
 
   names = header.cells.map(cell => unicode.name_key(cell))
