@@ -1,27 +1,11 @@
-// These tests run the real main, and the real C module, on a simulated machine.
+// The command's main job, from end to end. Its other topics have a file each in command/.
 import server/scenarios { CommandResult, run_command }
-import ./old_module { Pathfinder }
-
-const header = "street,from,to,meters,one_way,max_width,inspect,heading\n"
-const usual_arguments = "town.csv --station Cuartel --truck-width 2.5"
-
-fn with_file(text: Str, scene: fn()) {
-  scenarios.run(main, autostart: false, files: [("town.csv", text)], scene)
+import ./command/harness {
+  break_pathfinder, refused, town_with_obstacles, usual_arguments, with_file, with_streets,
 }
 
-fn with_streets(rows: Str, scene: fn()) { with_file("{header}{rows}", scene) }
-
-const village = """
-  Prat,Cuartel,Plaza,100,no,,no,E
-  Colón,Plaza,Muelle,1200,yes,,yes,N
-  Costanera,Muelle,Cuartel,1300,no,,no,SW
-  Pasaje Sur,Plaza,Capilla,50,no,2.4,yes,S
-  Los Aromos,Capilla,Cancha,50,no,,yes,S
-  Salida,Muelle,Ruta 5,900,yes,,yes,E
-  """
-
 test "the turn list is printed, and the streets that are out of reach are named" with scenarios {
-  with_streets(village, () => {
+  with_streets(town_with_obstacles, () => {
     expect run_command(usual_arguments) == CommandResult {
       stdout: """
         Start at Cuartel.
@@ -66,7 +50,7 @@ test "the repeated distances are compared" with scenarios {
 }
 
 test "a truck that just fits goes through" with scenarios {
-  with_streets(village, () => {
+  with_streets(town_with_obstacles, () => {
     result = run_command("town.csv --station cuartel --truck-width 2,4")
     expect result.stdout.contains("Inspects 3 of 4 listed streets.")
   })
@@ -97,12 +81,8 @@ test "a name can't send control characters to the terminal" with scenarios {
   })
 }
 
-fn refused(message: Str) -> CommandResult {
-  CommandResult { exit_code: 2, stderr: "hydrants: {message}\n" }
-}
-
 test "bad input is refused, with no turn list" with scenarios {
-  with_streets(village, () => {
+  with_streets(town_with_obstacles, () => {
     expect run_command("x.csv --station Cuartel --truck-width 2.5")
       == refused("x.csv: no such file or folder")
     expect run_command("town.csv --station Faro --truck-width 2.5")
@@ -290,9 +270,7 @@ test "branches with nearly the same name make a fork" with scenarios {
 
 test "if neither tour passes the checks, there's no turn list" with scenarios {
   with_streets("Prat,Cuartel,Plaza,100,no,,yes,", () => {
-    // The old tour stays at home, and the balanced one is given no way back there.
-    Pathfinder.nearest_first_tour.answer_next([])
-    for _ in 0..2 { Pathfinder.drive.answer_next(some([])) }
+    break_pathfinder()
     expect run_command(usual_arguments) == CommandResult {
       exit_code: 1,
       stderr: "hydrants: no tour passed the checks, which is a bug\n",
@@ -532,7 +510,7 @@ test "a time or a pace has to be a whole number from 1 to 100,000" with scenario
   (others, option) =
     each(("", "--minutes"), ("--minutes 9", "--inspect-pace"), ("--minutes 9", "--drive-pace"))
 
-  with_streets(village, () => {
+  with_streets(town_with_obstacles, () => {
     for value in ["0", "-1", "100001", "1.5", "1,000", "1e3", "0x10", "ten", "", "9".repeat(30)] {
       result = run_command("{usual_arguments} {option}={value} {others}".trim())
       expect result.exit_code == 2 and result.stdout == "" and result.stderr.contains(option)
@@ -541,7 +519,7 @@ test "a time or a pace has to be a whole number from 1 to 100,000" with scenario
 }
 
 test "a pace needs a time, and inspecting can't be quicker than driving" with scenarios {
-  with_streets(village, () => {
+  with_streets(town_with_obstacles, () => {
     expect run_command("{usual_arguments} --inspect-pace 30")
       == refused("--inspect-pace needs --minutes")
     expect run_command("{usual_arguments} --drive-pace 3 --inspect-pace 30")
@@ -917,8 +895,7 @@ test "a run that prints no plan gives no warning" with scenarios {
     expect run_command("{usual_arguments} --closed Freire")
       == refused(`town.csv: --closed "Freire" matches no street`)
 
-    Pathfinder.nearest_first_tour.answer_next([])
-    for _ in 0..2 { Pathfinder.drive.answer_next(some([])) }
+    break_pathfinder()
     expect run_command(usual_arguments).stderr
       == "hydrants: no tour passed the checks, which is a bug\n"
   })
