@@ -17,6 +17,8 @@ pub fn refused(message: Str) -> CommandResult {
   CommandResult { exit_code: 2, stderr: "hydrants: {message}\n" }
 }
 
+pub const village: Str = embed "../../examples/village.csv"
+
 // Three of its four listed streets are out of reach, each for a different reason.
 pub const town_with_obstacles = """
   Prat,Cuartel,Plaza,100,no,,no,E
