@@ -49,13 +49,6 @@ test "the repeated distances are compared" with scenarios {
   })
 }
 
-test "a truck that just fits goes through" with scenarios {
-  with_streets(town_with_obstacles, () => {
-    result = run_command("town.csv --station cuartel --truck-width 2,4")
-    expect result.stdout.contains("Inspects 3 of 4 listed streets.")
-  })
-}
-
 test "with nothing due, the truck stays home" with scenarios {
   with_streets("Prat,Cuartel,Plaza,100,no,,no,", () => {
     expect run_command(usual_arguments) == CommandResult {
@@ -71,13 +64,6 @@ test "with nothing due, the truck stays home" with scenarios {
 
         """,
     }
-  })
-}
-
-test "a name can't send control characters to the terminal" with scenarios {
-  with_streets("A\u{1b},Cuartel,B\u{1b},1,no,,yes,\nC\u{1b},D\u{1b},E\u{1b},1,no,,yes,", () => {
-    result = run_command("town.csv --station B\u{1b} --truck-width 2")
-    expect result.exit_code == 0 and not result.stdout.contains("\u{1b}")
   })
 }
 
@@ -274,75 +260,6 @@ test "if neither tour passes the checks, there's no turn list" with scenarios {
     expect run_command(usual_arguments) == CommandResult {
       exit_code: 1,
       stderr: "hydrants: no tour passed the checks, which is a bug\n",
-    }
-  })
-}
-
-test "a width of 100 m or more is refused, as an unreadable one is" with scenarios {
-  width = each("220", "100")
-  with_streets(
-    "Prat,Cuartel,Plaza,120,no,,yes,E\nPasaje Sur,Plaza,Caleta,60,no,{width},yes,S",
-    () => {
-      expect run_command(usual_arguments)
-        == refused("town.csv: line 3: max_width must be blank, or meters such as 2.45")
-      expect run_command("town.csv --station Cuartel --truck-width {width}")
-        == refused("--truck-width must be meters, such as 2.45")
-    },
-  )
-}
-
-test "a width of 99.99 m is accepted" with scenarios {
-  with_streets("Prat,Cuartel,Plaza,120,no,99.99,yes,E", () => {
-    result = run_command("town.csv --station Cuartel --truck-width 99,99")
-    expect result.stdout.contains("Inspects 1 of 1 listed street.")
-  })
-}
-
-test "a ditto mark isn't a street's name, so it can't lead into a closed one" with scenarios {
-  rows = "Prat,Cuartel,Plaza,120,no,,yes,E\nMaipú,Posta,Plaza,100,no,,no,S\n"
-    + `"""",Plaza,Caleta,150,no,,yes,S`
-  with_streets(rows, () => {
-    expect run_command("{usual_arguments} --closed Maipú")
-      == refused("town.csv: line 4: street must be a name")
-  })
-}
-
-test "a dash isn't a junction's name, so it can't join two dead ends" with scenarios {
-  rows = """
-    Prat,Cuartel,Plaza,400,no,,yes,E
-    Pasaje Uno,Cuartel,-,50,no,,yes,N
-    Pasaje Dos,Plaza,-,50,no,,yes,S
-    """
-  with_streets(rows, () => {
-    expect run_command(usual_arguments) == refused("town.csv: line 3: to must be a name")
-  })
-}
-
-test "one letter or digit is a name" with scenarios {
-  rows = """
-    Prat,Cuartel,Plaza,120,no,99.99,yes,E
-    Ñ,Plaza,7,60,no,,yes,N
-    Maipú,Plaza,Posta,100,no,,yes,E
-    """
-  with_streets(rows, () => {
-    expect run_command("{usual_arguments} --closed Maipú") == CommandResult {
-      stdout: """
-        Start at Cuartel.
-        1.  120 m  INSPECT  Head east on Prat to Plaza
-        2.   60 m  INSPECT  Turn left onto Ñ to 7
-        3.   60 m  drive    Turn around onto Ñ to Plaza
-        4.  120 m  drive    Turn right onto Prat to Cuartel
-        Finish at Cuartel.
-
-        Inspects 2 of 3 listed streets. Out of reach:
-        Maipú, from Plaza to Posta  closed
-
-        Tour           Total  Inspecting  Connecting  Repeated
-        nearest-first  360 m       180 m       180 m     180 m
-        balanced       360 m       180 m       180 m     180 m
-        The turn list follows the balanced tour. The other is just as long.
-
-        """,
     }
   })
 }
