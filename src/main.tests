@@ -1,7 +1,38 @@
 // The command's main job, from end to end. Its other topics have a file each in command/.
 import server/scenarios { CommandResult, run_command }
 import ./command/harness {
-  break_pathfinder, refused, town_with_obstacles, usual_arguments, with_streets,
+  break_pathfinder, refused, town_with_obstacles, usual_arguments, village, with_file, with_streets,
+}
+
+test "README.md's example runs as shown" with scenarios {
+  with_file(village, () => {
+    expect run_command(usual_arguments) == CommandResult {
+      stdout: """
+        Start at Cuartel.
+         1.  230 m  INSPECT  Head east on Prat to Mercado
+         2.  110 m  drive    Turn around onto Prat to Plaza
+         3.   90 m  INSPECT  Turn left onto Los Aromos to Cancha
+         4.   90 m  drive    Turn around onto Los Aromos to Plaza
+         5.  140 m  INSPECT  Continue on Colón to Escuela
+         6.  110 m  INSPECT  Turn right onto O'Higgins to Iglesia
+         7.  230 m  drive    Turn around onto O'Higgins to Posta
+         8.  200 m  INSPECT  Continue on Costanera to Muelle
+         9.  200 m  drive    Turn around onto Costanera to Posta
+        10.  140 m  drive    Turn right onto Lautaro to Cuartel
+        Finish at Cuartel.
+
+        Inspects 6 of 8 listed streets. Out of reach:
+        Pasaje Sur, from Mercado to Caleta    too narrow for the truck
+        Salida Norte, from Iglesia to Ruta 5  no legal way back to the station
+
+        Tour             Total  Inspecting  Connecting  Repeated
+        nearest-first  1,780 m       770 m     1,010 m     750 m
+        balanced       1,540 m       770 m       770 m     510 m
+        The turn list follows the balanced tour, which is 240 m shorter.
+
+        """,
+    }
+  })
 }
 
 test "the turn list is printed, and the streets that are out of reach are named" with scenarios {
@@ -46,6 +77,35 @@ test "the repeated distances are compared" with scenarios {
       The turn list follows the balanced tour, which is 200 m shorter.
 
       """)
+  })
+}
+
+test "the nearest-first tour is followed if it's the shorter" with scenarios {
+  rows = """
+    Prat,Posta,Cuartel,250,yes,,no,
+    Colón,Plaza,Posta,110,yes,,no,
+    Lautaro,Cuartel,Plaza,210,no,,no,
+    Freire,Escuela,Cuartel,220,no,,yes,
+    Serrano,Escuela,Posta,300,no,,yes,
+    """
+  with_streets(rows, () => {
+    expect run_command(usual_arguments) == CommandResult {
+      stdout: """
+        Start at Cuartel.
+        1.  220 m  INSPECT  Take Freire to Escuela
+        2.  300 m  INSPECT  Take Serrano to Posta
+        3.  250 m  drive    Take Prat to Cuartel
+        Finish at Cuartel.
+
+        Inspects 2 of 2 listed streets.
+
+        Tour           Total  Inspecting  Connecting  Repeated
+        nearest-first  770 m       520 m       250 m       0 m
+        balanced       840 m       520 m       320 m       0 m
+        The turn list follows the nearest-first tour, which is 70 m shorter.
+
+        """,
+    }
   })
 }
 

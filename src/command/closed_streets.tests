@@ -246,6 +246,18 @@ test "every other refusal comes first, even of a closed row" with scenarios {
   })
 }
 
+test "a junction that's spelled in two ways is refused, even in closed rows" with scenarios {
+  rows = """
+    Prat,Cuartel,Plaza,120,no,,yes,E
+    Maipú,Plaza,Peña,80,no,,no,N
+    Maipú,Pena,Cancha,70,no,,no,N
+    """
+  with_streets(rows, () => {
+    expect run_command("{usual_arguments} --closed Maipú")
+      == refused("town.csv: lines 3 and 4 spell a junction in two ways: Peña and Pena")
+  })
+}
+
 test "the help says that the whole street is closed" with scenarios {
   with_streets(market_town, () => {
     expect run_command("--help").stdout.lines().any(line => {

@@ -49,6 +49,36 @@ test "a row that hides a full one is refused, whatever the line break" with scen
   })
 }
 
+test "an empty row with a line break inside quotes gets the warning too" with scenarios {
+  file = """
+    street|from|to|meters|one_way|max_width|inspect|heading|notes
+    Prat|Cuartel|Plaza|120|no||yes|E|
+    ||||||||"
+    "
+
+    """
+  with_file(file, () => {
+    expect run_command("{usual_arguments} --minutes 10") == CommandResult {
+      stdout: """
+        Outing 1 of 1: 240 m, 4 min
+        Start at Cuartel.
+        1.  120 m  INSPECT  Head east on Prat to Plaza
+        2.  120 m  drive    Turn around onto Prat to Cuartel
+        Finish at Cuartel.
+
+        Inspects 1 of 1 listed street.
+
+        Tour           Outings  Total  Inspecting  Connecting  Repeated
+        nearest-first        1  240 m       120 m       120 m     120 m
+        balanced             1  240 m       120 m       120 m     120 m
+        The turn list follows the balanced tour. The other is just as long.
+
+        """,
+      stderr: warnings([3]),
+    }
+  })
+}
+
 table LineBreak | written: Str | counted: Int {
   lf            | "\n"         | 1
   crlf          | "\r\n"       | 1
@@ -181,5 +211,11 @@ test "notes with a comma on every line don't cost a file its plan" with scenario
         """,
       stderr: warnings([2, 4]),
     }
+  })
+}
+
+test "a row with a note and nothing else is refused for its blank street" with scenarios {
+  with_file("{notes_header}Prat,Cuartel,Plaza,120,no,,yes,E,\n,,,,,,,,revisar en marzo\n", () => {
+    expect run_command(usual_arguments) == refused("town.csv: line 3: street must be a name")
   })
 }
