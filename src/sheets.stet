@@ -82,13 +82,33 @@ fn runs_on(cells: [Text], separator: csv.Separator) -> Bool {
 
 fn has_line_break(cells: [Text]) -> Bool { cells.any(cell => cell.has('\n') or cell.has('\r')) }
 
-// The header decides, since notes can look like rows with any separator. In a tie, a quoted cell
-// decides, as it's only legal beside the true separator, and failing that the guess does.
+const separators: List<csv.Separator> = [',', ';', '\t', '|']
+
+// Asks three questions in turn, and stops at the first that leaves just one separator.
 fn separator_of(text: Str, expected: [Text]) -> csv.Separator {
-  candidates: List<csv.Separator> = [guess_separator(text), ',', ';', '\t', '|']
-  candidates.max_by(
-    separator => (columns_found(text, separator, expected), is_csv(text, separator))
-  ) else panic("there are five")
+  // The header comes first, since notes can look like rows with any separator. It decides for
+  // nearly every file that can be planned for.
+  by_header = all_best(separators, separator => columns_found(text, separator, expected))
+  if by_header is [only] { return only }
+
+  // A quoted cell is only legal beside the true separator.
+  by_quotes = all_best(by_header, separator => is_csv(text, separator))
+  if by_quotes is [only] { return only }
+
+  // By now the header most likely has none of the columns, so this only settles what the refusal
+  // says.
+  guess = guess_from_rows(text)
+  if by_quotes.has(guess) { guess } else { by_quotes[0] }
+}
+
+// The candidates that share the highest score, in order.
+fn all_best<Score: Ordered + Plain>(
+  candidates: [csv.Separator],
+  score: fn(csv.Separator) -> Score,
+) -> List<csv.Separator> {
+  scored = candidates.map(separator => (score(separator), separator))
+  highest = scored.map(((points, _)) => points).max()
+  scored.filter(((points, _)) => points == highest).map(((_, separator)) => separator)
 }
 
 // How many of the expected columns the header has, if it's split at this separator.
@@ -107,8 +127,9 @@ fn is_csv(text: Str, separator: csv.Separator) -> Bool {
   true
 }
 
-// Empty rows would mislead the guess. The header has letters in it, and so does each street.
-fn guess_separator(text: Str) -> csv.Separator {
+// The library's guess would count empty rows, which may have any number of cells. So it's only
+// shown the lines that have a letter, as the header and each street do.
+fn guess_from_rows(text: Str) -> csv.Separator {
   csv.guess_separator(
     text.lines().filter(line => line.bytes.any(byte => byte.is_letter())).join("\n")
   )
