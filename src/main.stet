@@ -94,7 +94,7 @@ claim before report.of_outings(town, _, plan) {
 // No plan is printed from a row that might hide another, until there's been a warning of its line.
 claim before Console.print(_) {
   every street_file.parse(_, _, _) returned parsed {
-    every line in parsed.suspect_lines { warn(_, line) returned _ }
+    every line in parsed.warning_lines { warn(_, line) returned _ }
   }
 }
 
@@ -137,10 +137,10 @@ fn read_budget(options: Options) -> Budget? {
   Budget { minutes, inspect_pace, drive_pace }
 }
 
-fn warn(file: cli.File, suspect_line: Size) {
+fn warn(file: cli.File, line: Size) {
   claim Log.line.calls.size == 1
 
-  log("{file.text()}: {street_file.warning(suspect_line)}")
+  log("{file.text()}: {street_file.warning(line)}")
 }
 
 fn log(message: Str) { Log.line("hydrants: {system.unquoted_line(message)}") }
@@ -151,7 +151,7 @@ fn run(options: Options) {
   truck_width = street_file.parse_width(options.truck_width)
     else fail Failure.bad_input(["--truck-width must be meters, such as 2.45"])
   limit = read_budget(options)
-  StreetFile { town: as_read, suspect_lines } =
+  StreetFile { town: as_read, warning_lines } =
     read_streets(options.streets, options.station, truck_width)
   town = close_streets(as_read, options)
   text = if limit is some(budget) {
@@ -163,8 +163,8 @@ fn run(options: Options) {
   }
 
   // The warnings go first, since a closed pipe ends the program as it prints.
-  for done, line in suspect_lines {
-    invariant every earlier in suspect_lines[..done] { warn(_, earlier) returned _ }
+  for done, line in warning_lines {
+    invariant every earlier in warning_lines[..done] { warn(_, earlier) returned _ }
 
     warn(options.streets, line)
   }

@@ -1,14 +1,18 @@
 // Splits CSV text into a header and rows of cells, which mean nothing yet.
+//
+// Two stray quote marks, such as ditto marks, make one cell of everything between them, and that's
+// legal CSV. So a row with a line break in a cell may hide a street. If that's likely, the file
+// gets a QuoteRefusal. Any other such row goes in `warning_lines`.
 import csv
 import unicode
 
-// `columns` has the name_key of each cell in the header. `suspect_lines` has the line of each row
-// with a line break in a cell, even if that's the header or an empty row.
-pub data Sheet { columns: List<Text>, rows: List<Row>, suspect_lines: List<Size> }
+// `columns` has the name_key of each cell in the header. `warning_lines` has the line where each
+// row that needs a warning starts, even if that's the header or an empty row.
+pub data Sheet { columns: List<Text>, rows: List<Row>, warning_lines: List<Size> }
 pub data Row { line: Size, cells: List<Text> }
 
-// What starts on this line has taken in the next one, so a street might be lost.
-pub type RunOn = header(line: Size) | row(line: Size)
+// The file is refused, since the quotes that start on this line have taken in the next one.
+pub type QuoteRefusal = broken_header(line: Size) | joined_rows(line: Size)
 
 // Leaves out the empty rows, and takes the first of the others as the header. Fails unless every
 // row has a cell for each column, and no two columns have the same name. The `expected` columns
@@ -20,28 +24,28 @@ pub fn read(text: Str, expected: [Text]) -> Sheet {
 
   claim if succeeds {
     every row in split(text, separator_of(text, expected)) {
-      if might_hide_another(row) { result.suspect_lines.has(row.line) }
+      if needs_warning(row) { result.warning_lines.has(row.line) }
     }
   }
 
   var rows = split(text, separator_of(text, expected))
-  suspect_lines = rows.filter(row => has_line_break(row.cells)).map(row => row.line)
+  warning_lines = rows.filter(row => has_line_break(row.cells)).map(row => row.line)
   rows.retain(row => not is_empty(row.cells))
-  if rows.is_empty() { return Sheet { columns: [], rows, suspect_lines } }
+  if rows.is_empty() { return Sheet { columns: [], rows, warning_lines } }
 
   columns = column_names(rows.remove(0))
   if rows.first_where(row => row.cells.size != columns.size) is some(ragged) {
     fail csv.ParseError { line: ragged.line, kind: :wrong_cell_count }
   }
 
-  Sheet { columns, rows, suspect_lines }
+  Sheet { columns, rows, warning_lines }
 }
 
 fn is_empty(cells: [Text]) -> Bool { cells.all(cell => cell.is_blank()) }
 
 fn column_names(header: Row) -> List<Text> {
   // A lone CR only gets a warning here, as in any other row.
-  if header.cells.any(cell => cell.has('\n')) { fail RunOn.header(header.line) }
+  if header.cells.any(cell => cell.has('\n')) { fail QuoteRefusal.broken_header(header.line) }
 
   names = header.cells.map(cell => unicode.name_key(cell))
   given = names.filter(name => not name.is_empty())
@@ -66,16 +70,15 @@ fn split(text: Str, separator: csv.Separator) -> List<Row> {
       and table[rows.size..] == csv.table_of(reader.remaining(), separator)
       and every i, row in rows { are_same_cells(row.cells, table[i]) }
 
-    if runs_on(reader.row, separator) { fail RunOn.row(reader.line) }
+    if is_refused_for_quotes(reader.row, separator) { fail QuoteRefusal.joined_rows(reader.line) }
     rows.push(Row { line: reader.line, cells: reader.row })
   }
 
   rows
 }
 
-// Two stray quotes, such as ditto marks, make one cell of everything between them, and that's legal
-// CSV. Unlike a note with several lines, it leaves a whole row's separators inside the cells.
-fn runs_on(cells: [Text], separator: csv.Separator) -> Bool {
+// Unlike a note with several lines, a hidden row leaves all of its separators inside the cells.
+fn is_refused_for_quotes(cells: [Text], separator: csv.Separator) -> Bool {
   enclosed = cells.sum(cell => cell.bytes.count(byte => byte == separator))
   has_line_break(cells) and enclosed >= cells.size - 1
 }
@@ -135,7 +138,7 @@ fn guess_from_rows(text: Str) -> csv.Separator {
   )
 }
 
-spec fn might_hide_another(row: Row) -> Bool {
+spec fn needs_warning(row: Row) -> Bool {
   any cell in row.cells { cell.bytes.has('\n') or cell.bytes.has('\r') }
 }
 

@@ -7,13 +7,13 @@ import ./sheets { Row, Sheet }
 import ./spellings
 import ./towns { Heading, Length, Meters, Street, Town, Width }
 
-// Quote marks may have hidden a street in each row that starts on one of the `suspect_lines`.
-pub data StreetFile { town: Town, suspect_lines: List<Size> }
+// Each row that starts on one of the `warning_lines` needs a warning, since it may hide a street.
+pub data StreetFile { town: Town, warning_lines: List<Size> }
 
 pub type Problem =
   | not_utf8
   | bad_csv(csv.ParseError)
-  | run_on(sheets.RunOn)
+  | bad_quotes(sheets.QuoteRefusal)
   | missing_column(Text)
   | bad_cell(BadCell)
   | misspelled_junctions(List<Clash>)
@@ -31,9 +31,10 @@ pub fn Problem.messages(self) -> List<Text> {
   message: Text = match self {
     :not_utf8 => "the file isn't UTF-8 text"
     :bad_csv(error) => "{error}"
-    :run_on(:header(line)) => "line {line}: the names of the columns must be on one line"
-    :run_on(:row(line)) => "line {line}: a quote mark here joins the next row to this one"
-      + " (if that's a note, put it on one line)"
+    :bad_quotes(:broken_header(line)) => "line {line}: the names of the columns must be on one line"
+    :bad_quotes(:joined_rows(line)) =>
+      "line {line}: a quote mark here joins the next row to this one"
+        + " (if that's a note, put it on one line)"
     :missing_column(column) => "there's no column named {column}"
     :bad_cell(cell) => "line {cell.line}: {cell.column} must be {cell.expected}"
     :misspelled_junctions(clashes) => return clashes.map(clash => clash.message())
@@ -45,8 +46,8 @@ pub fn Problem.messages(self) -> List<Text> {
   [message]
 }
 
-pub fn warning(suspect_line: Size) -> Text {
-  "line {suspect_line}: this row has a line break inside quotes, so check that it hides no street"
+pub fn warning(line: Size) -> Text {
+  "line {line}: this row has a line break inside quotes, so check that it hides no street"
 }
 
 fn Clash.message(self) -> Text {
@@ -82,7 +83,7 @@ pub fn parse(bytes: [u8], station_name: Str, truck_width: Width) -> StreetFile {
 
   claim if succeeds {
     bytes.utf8() is some(text)
-      and result.suspect_lines == sheets.read(text, required_columns).suspect_lines
+      and result.warning_lines == sheets.read(text, required_columns).warning_lines
   }
 
   claim if succeeds { spellings.are_unmistakable(result.town.junctions) }
@@ -92,7 +93,7 @@ pub fn parse(bytes: [u8], station_name: Str, truck_width: Width) -> StreetFile {
   sheet = sheets.read(text, required_columns) catch e {
     match e {
       csv.ParseError(error) => fail Problem.bad_csv(error)
-      sheets.RunOn(run_on) => fail Problem.run_on(run_on)
+      sheets.QuoteRefusal(refusal) => fail Problem.bad_quotes(refusal)
     }
   }
 
@@ -115,7 +116,7 @@ pub fn parse(bytes: [u8], station_name: Str, truck_width: Width) -> StreetFile {
   station = junctions.indexes.get(unicode.name_key(station_name))
     else fail Problem.unknown_station(station_name)
   town = Town { junctions: junctions.names, streets, station, truck_width }
-  StreetFile { town, suspect_lines: sheet.suspect_lines }
+  StreetFile { town, warning_lines: sheet.warning_lines }
 }
 
 // Reads meters, with a decimal point or a decimal comma.

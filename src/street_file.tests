@@ -96,9 +96,9 @@ test "a header whose quotes have taken in a row is refused" {
   expect refusal(file) == "line 1: the names of the columns must be on one line"
 }
 
-test "a lone CR in the header makes it suspect, as it does any row" {
+test "a lone CR in the header gets a warning, as in any row" {
   file = "\n{header.trim()},\"notes\rPrat,A,C\"\nPrat,A,B,1,no,,yes,\n"
-  expect parse(file, "A", 2.5).suspect_lines == [2]
+  expect parse(file, "A", 2.5).warning_lines == [2]
 }
 
 test "a note may have several lines" {
@@ -388,7 +388,7 @@ test "what the notes say never changes the town, unless they look like stray quo
   }
 
   if looks_stray {
-    expect parse(file, station.written, 2.5) fails :run_on(:row(_))
+    expect parse(file, station.written, 2.5) fails :bad_quotes(:joined_rows(_))
   } else {
     plain = parse(file_of(drafts, ',', seed), station.written, 2.5)
     expect parse(file, station.written, 2.5).town == plain.town

@@ -118,10 +118,10 @@ test "no plan is printed without a warning of each row that might hide another" 
   // A long file would nearly always be refused.
   for rows in [copy drawn, drawn.filter(row => not row.is_refused())] {
     var file = "{notes_header}Prat,Cuartel,Plaza,120,no,,yes,E,\n", line = 3
-    var suspects = List<Int>(), refusals = List<Int>()
+    var warned = List<Int>(), refusals = List<Int>()
     for number, row in rows {
       file.add(row.text(number))
-      if not row.hidden.is_empty() { suspects.push(line) }
+      if not row.hidden.is_empty() { warned.push(line) }
       if row.is_refused() { refusals.push(line) }
       line += 1 + row.hidden.sum(hidden => hidden.after.counted)
     }
@@ -132,7 +132,7 @@ test "no plan is printed without a warning of each row that might hide another" 
         expect result == refused_for_stray_quotes(first)
       } else {
         streets = 1 + rows.count(row => not row.is_empty)
-        expect result.exit_code == 0 and result.stderr == warnings(suspects)
+        expect result.exit_code == 0 and result.stderr == warnings(warned)
         expect result.stdout.contains("Inspects {streets} of {streets} listed")
       }
     })
