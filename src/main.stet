@@ -4,6 +4,7 @@ import io
 import system
 import ./budgets { Budget, Minutes }
 import ./closures
+import ./file_messages
 import ./file_rules
 import ./plans
 import ./report
@@ -140,7 +141,7 @@ fn read_budget(options: Options) -> Budget? {
 fn warn(file: cli.File, line: Size) {
   claim Log.line.calls.size == 1
 
-  log("{file.text()}: {street_file.warning(line)}")
+  log("{file.text()}: {file_messages.warning(line)}")
 }
 
 fn log(message: Str) { Log.line("hydrants: {system.unquoted_line(message)}") }

@@ -1,6 +1,7 @@
 // Reads a town from a CSV file that has a row for each street between two junctions.
 import csv
 import unicode
+import ./file_messages { BadCell, Clash, Problem, Spelling }
 import ./file_rules
 import ./lookalikes
 import ./sheets { Row, Sheet }
@@ -10,57 +11,7 @@ import ./towns { Heading, Length, Meters, Street, Town, Width }
 // Each row that starts on one of the `warning_lines` needs a warning, since it may hide a street.
 pub data StreetFile { town: Town, warning_lines: List<Size> }
 
-pub type Problem =
-  | not_utf8
-  | bad_csv(csv.ParseError)
-  | bad_quotes(sheets.QuoteRefusal)
-  | missing_column(Text)
-  | bad_cell(BadCell)
-  | misspelled_junctions(List<Clash>)
-  | lookalike_rows(first_line: Size, second_line: Size)
-  | unknown_station(Text)
-
-pub data BadCell { line: Size, column: Text, expected: Text }
-
-// Two junctions' names that are nearly the same, each with the line where it first appears.
-pub data Clash { first: Spelling, further: Spelling }
-pub data Spelling { name: Text, line: Size }
-
-// Each message is for a line of its own.
-pub fn Problem.messages(self) -> List<Text> {
-  message: Text = match self {
-    :not_utf8 => "the file isn't UTF-8 text"
-    :bad_csv(error) => "{error}"
-    :bad_quotes(:broken_header(line)) => "line {line}: the names of the columns must be on one line"
-    :bad_quotes(:joined_rows(line)) =>
-      "line {line}: a quote mark here joins the next row to this one"
-        + " (if that's a note, put it on one line)"
-    :missing_column(column) => "there's no column named {column}"
-    :bad_cell(cell) => "line {cell.line}: {cell.column} must be {cell.expected}"
-    :misspelled_junctions(clashes) => return clashes.map(clash => clash.message())
-    :lookalike_rows(first, second) =>
-      "lines {first} and {second} look like the same street, so remove or rename one"
-    :unknown_station(name) => "no street begins or ends at the station, {name}"
-  }
-
-  [message]
-}
-
-pub fn warning(line: Size) -> Text {
-  "line {line}: this row has a line break inside quotes, so check that it hides no street"
-}
-
-fn Clash.message(self) -> Text {
-  subject = if @first.line == @further.line {
-    "line {@first.line} spells"
-  } else {
-    "lines {@first.line} and {@further.line} spell"
-  }
-
-  "{subject} a junction in two ways: {@first.name} and {@further.name}"
-}
-
-// A file without one of these is refused, so that a misspelled heading can't lift a limit.
+// A file without one of these is refused, so that a misspelled max_width can't lift a limit.
 const required_columns: List<Text> = [
   "street", "from", "to", "meters", "one_way", "max_width", "inspect",
 ]
