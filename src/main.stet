@@ -3,6 +3,7 @@ import cli
 import io
 import system
 import ./budgets { Budget, Minutes }
+import ./cell_readers
 import ./closures
 import ./file_messages
 import ./file_rules
@@ -149,7 +150,7 @@ fn log(message: Str) { Log.line("hydrants: {system.unquoted_line(message)}") }
 fn run(options: Options) {
   claim succeeds == Console.print called
 
-  truck_width = street_file.parse_width(options.truck_width)
+  truck_width = cell_readers.parse_width(options.truck_width)
     else fail Failure.bad_input(["--truck-width must be meters, such as 2.45"])
   limit = read_budget(options)
   StreetFile { town: as_read, warning_lines } =

@@ -1,4 +1,6 @@
 import random
+import unicode
+import ./towns { Heading, Length }
 
 const header = "street,from,to,meters,one_way,max_width,inspect\n"
 
