@@ -19,16 +19,30 @@ pub fn survey(town: Town, budget: Budget, drives: StationDrives) -> List<Status>
     }
   }
 
-  var statuses = surveys.survey(town)
-  for street, edit status in statuses {
-    if status is not :due { continue }
-    both_ways = [Leg { street }, Leg { street, is_reversed: true }]
-    quickest = both_ways.filter_map(leg => minutes_alone(town, budget, drives, leg)).min()
-      else panic("a due street is on a round trip")
-    if quickest > budget.minutes { status = :unreachable(:too_far(quickest)) }
+  // A trip that's in time is no quicker than the shortest drives, so those are in time too.
+  prove every trip: List<Leg> {
+    every index, leg in trip {
+      if rules.fits_alone(town, budget, trip, index) { is_near(town, budget, drives, leg) }
+    }
+  } by {
+    shortest_drives_are_in_time(town, budget, drives, trip, index)
   }
 
-  statuses
+  List.filled_by(town.streets.size, street => status_of(town, budget, drives, street))
+}
+
+fn status_of(town: Town, budget: Budget, drives: StationDrives, street: Size) -> Status {
+  claim every leg in towns.legs_along(street) {
+    if is_near(town, budget, drives, leg) { result is not :unreachable(_) }
+  }
+
+  status = surveys.status_of(town, drives, street)
+  if status is not :due { return status }
+  quickest = towns.legs_along(street)
+      .filter_map(leg => minutes_alone(town, budget, drives, leg))
+      .min()
+    else panic("a due street is on a round trip")
+  if quickest > budget.minutes { :unreachable(:too_far(quickest)) } else { :due }
 }
 
 // Whether an outing that inspects just this leg, in its direction, is legal and fits.
@@ -41,4 +55,36 @@ fn minutes_alone(town: Town, budget: Budget, drives: StationDrives, leg: Leg) ->
   out = try drives.meters_out(town.start_of(leg))
   home = try drives.meters_home(town.end_of(leg))
   budget.minutes_for(town.streets[leg.street].meters, out + home)
+}
+
+// Whether a leg is legal, and fits with the shortest drives to it and home from it. The last two
+// lines are for a reversed leg, whose street is surveyed in its forward direction.
+spec fn is_near(town: Town, budget: Budget, drives: StationDrives, leg: Leg) -> Bool {
+  rules.is_legal(town, leg)
+    and drives.meters_out(town.start_of(leg)) is some(out)
+    and drives.meters_home(town.end_of(leg)) is some(home)
+    and rules.is_in_time(budget, rules.leg_length(town, leg), out + home)
+    and drives.meters_out(town.end_of(leg)) is not none
+    and drives.meters_home(town.start_of(leg)) is not none
+}
+
+proof fn shortest_drives_are_in_time(
+  town: Town,
+  budget: Budget,
+  drives: StationDrives,
+  trip: [Leg],
+  index: Int,
+) {
+  require drives.are_within(town, trip)
+  claim if rules.fits_alone(town, budget, trip, index) {
+    is_near(town, budget, drives, trip[index])
+  }
+
+  if rules.fits_alone(town, budget, trip, index) {
+    leg = trip[index]
+    (before, after) = (rules.length(town, trip[..index]), rules.length(town, trip[index + 1..]))
+    prove rules.length(town, trip) == before + rules.leg_length(town, leg) + after
+    prove drives.is_out_within(rules.origin(town, leg), before)
+    prove drives.is_home_within(rules.destination(town, leg), after)
+  }
 }

@@ -1,5 +1,6 @@
-// The shortest legal drives from the station to every junction, and back. Each outing needs one of
-// each, so two searches here save two for every inspection that could begin or end one.
+// The shortest legal drives from the station to every junction, and back. They say which streets
+// are in reach and which are too far, and each outing begins and ends with one. The library's
+// searches aren't trusted, so their answers are checked on every run.
 import graph
 import ./rules
 import ./towns { Leg, Town }
@@ -20,7 +21,7 @@ pub fn StationDrives.of(town: Town) -> StationDrives {
     legs,
   }
 
-  if not drives.are_settled(town) { panic("a search missed a shorter drive") }
+  if not drives.pass_check(town) { panic("a search missed a shorter drive") }
   prove every trip: List<Leg> { drives.are_within(town, trip) } by {
     no_shortcut(town, drives, trip)
   }
@@ -61,22 +62,22 @@ pub spec fn StationDrives.is_home_within(self, junction: Int, limit: Int) -> Boo
   Size.of(junction) is some(from) and @meters_home(from) is some(meters) and meters <= limit
 }
 
-// Whether the searches began at the station, and no legal leg would shorten a drive.
-fn StationDrives.are_settled(self, town: Town) -> Bool {
-  claim if result { @is_closed(town) }
+// Checks that the searches began at the station, and that no legal leg would shorten a drive.
+fn StationDrives.pass_check(self, town: Town) -> Bool {
+  claim if result { @are_settled(town) }
 
   @meters_out(town.station) == 0
     and @meters_home(town.station) == 0
     and every street in 0..town.streets.size {
-      @follows(town, Leg { street }) and @follows(town, Leg { street, is_reversed: true })
+      towns.legs_along(street).all(leg => not @are_shortened_by(town, leg))
     }
 }
 
-fn StationDrives.follows(self, town: Town, leg: Leg) -> Bool {
-  if not town.allows(leg) { return true }
+fn StationDrives.are_shortened_by(self, town: Town, leg: Leg) -> Bool {
+  if not town.allows(leg) { return false }
   (start, end, meters) = (town.start_of(leg), town.end_of(leg), town.streets[leg.street].meters)
-  is_at_most(@meters_out(end), @meters_out(start), meters)
-    and is_at_most(@meters_home(start), @meters_home(end), meters)
+  not is_at_most(@meters_out(end), @meters_out(start), meters)
+    or not is_at_most(@meters_home(start), @meters_home(end), meters)
 }
 
 // Whether a drive is no longer than another plus a street. One that doesn't exist is endless.
@@ -85,14 +86,15 @@ fn is_at_most(drive: Int?, other: Int?, street: Int) -> Bool {
   drive is some(meters) and meters <= limit + street
 }
 
-spec fn StationDrives.is_closed(self, town: Town) -> Bool {
+// What the check shows. It's about single legs, and `no_shortcut` extends it to whole trips.
+spec fn StationDrives.are_settled(self, town: Town) -> Bool {
   @is_out_within(town.station, 0) and @is_home_within(town.station, 0) and every leg: Leg {
-    if rules.is_legal(town, leg) { @follows(town, leg) }
+    if rules.is_legal(town, leg) { not @are_shortened_by(town, leg) }
   }
 }
 
 proof fn no_shortcut(town: Town, drives: StationDrives, trip: [Leg]) {
-  require drives.is_closed(town)
+  require drives.are_settled(town)
   claim drives.are_within(town, trip)
 
   if rules.is_round_trip(town, trip) {
@@ -110,15 +112,17 @@ proof fn no_shortcut(town: Town, drives: StationDrives, trip: [Leg]) {
   }
 }
 
+// By induction, forward from the trip's start.
 proof fn no_shortcut_out(town: Town, drives: StationDrives, trip: [Leg], count: Int) {
-  require drives.is_closed(town), rules.is_round_trip(town, trip), 0 <= count <= trip.size
+  require drives.are_settled(town), rules.is_round_trip(town, trip), 0 <= count <= trip.size
   claim drives.is_out_within(rules.position(town, trip, count), rules.length(town, trip[..count]))
 
   if count > 0 { no_shortcut_out(town, drives, trip, count - 1) }
 }
 
+// By induction, backward from its end.
 proof fn no_shortcut_home(town: Town, drives: StationDrives, trip: [Leg], count: Int) {
-  require drives.is_closed(town), rules.is_round_trip(town, trip), 0 <= count <= trip.size
+  require drives.are_settled(town), rules.is_round_trip(town, trip), 0 <= count <= trip.size
   claim drives.is_home_within(rules.position(town, trip, count), rules.length(town, trip[count..]))
   decreases trip.size - count
 

@@ -31,6 +31,9 @@ pub data Leg { street: Size, is_reversed: Bool = false }
 
 pub fn Leg.opposite(self) -> Leg { Leg { street: @street, is_reversed: not @is_reversed } }
 
+// Both passes along a street, whether or not they're legal. The forward one is first.
+pub fn legs_along(street: Size) -> [Leg; 2] { [Leg { street }, Leg { street, is_reversed: true }] }
+
 pub fn Town.start_of(self, leg: Leg) -> Size {
   street = @streets[leg.street]
   if leg.is_reversed { street.to } else { street.from }
@@ -52,7 +55,7 @@ pub fn Town.allows(self, leg: Leg) -> Bool {
 pub fn Town.legal_legs(self) -> List<Leg> {
   var legs = List<Leg>()
   for street in 0..@streets.size {
-    for leg in [Leg { street }, Leg { street, is_reversed: true }] {
+    for leg in legs_along(street) {
       if @allows(leg) { legs.push(leg) }
     }
   }

@@ -88,7 +88,7 @@ pub fn fork_legs(town: Town) -> Set<Leg> {
   var exits = Map<Signpost, List<Leg>>()
   for index, street in town.streets {
     name = spellings.loose_key(street.name)
-    for leg in [Leg { street: index }, Leg { street: index, is_reversed: true }] {
+    for leg in towns.legs_along(index) {
       if leg.is_reversed and street.is_one_way { continue }
       signpost = Signpost { junction: town.start_of(leg), name, heading: heading_of(town, leg) }
       exits.get_or_insert(signpost, []).push(leg)
