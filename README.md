@@ -217,7 +217,7 @@ the file, and the two tours are compared just as they were proposed, by their tr
 `--minutes`, the shorter valid one is chosen, and the balanced one wins a tie. A shorter tour than
 either may exist.
 
-**The outings keep the rules** (src/sundays.stet). Nothing is proved about the cutting either. Each
+**The outings keep the rules** (src/outing_plans.stet). Nothing is proved about the cutting either. Each
 cut tour is checked on every run, and that check too is proved to accept exactly the valid ones.
 - Every outing is a legal drive from the station and back, and its exact time is at most
   `--minutes`.

@@ -2,7 +2,7 @@ import ./budgets { Budget }
 import ./districts { Percent, Scale }
 import ./model { town_of, two_way }
 import ./plans
-import ./sundays
+import ./outing_plans
 import ./tours { Step }
 
 const row_names: List<Text> = ["Maipú", "Maipú Sur", "O'Higgins", "Maipu", "Maipú"]
@@ -66,10 +66,10 @@ fn both_tours(town: Town) -> List<List<Text>> {
   [described(town, first.steps), described(town, second.steps)]
 }
 
-fn both_schedules(town: Town, budget: Budget) -> List<List<List<Text>>> {
-  plan = sundays.make(town, budget) else panic("there's no plan")
+fn both_cut_tours(town: Town, budget: Budget) -> List<List<List<Text>>> {
+  plan = outing_plans.make(town, budget) else panic("there's no plan")
   (some(first), some(second)) = (plan.nearest_first, plan.balanced) else panic("a tour is invalid")
-  [first, second].map(schedule => schedule.outings.map(outing => described(town, outing.steps)))
+  [first, second].map(cut_tour => cut_tour.outings.map(outing => described(town, outing.steps)))
 }
 
 type Avenue = Int where 0 <= it < 5
@@ -94,5 +94,5 @@ test "the tours and outings are those of the file without the closed rows, ties 
     drive_pace: 1_000,
   }
 
-  expect both_schedules(closed, budget) == both_schedules(deleted, budget)
+  expect both_cut_tours(closed, budget) == both_cut_tours(deleted, budget)
 }

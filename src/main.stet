@@ -10,7 +10,7 @@ import ./file_rules
 import ./plans
 import ./report
 import ./street_file { StreetFile }
-import ./sundays
+import ./outing_plans
 import ./towns { Town, Width }
 
 // Plans a drive from the station along every street that's due for hydrant checks.
@@ -53,13 +53,14 @@ claim before closures.close(town, names) {
     and any cli.read<Options>(_, _, _, _, _) returned options { names == options.closed }
 }
 
-// With --minutes, it's `sundays.make` that gets the town, and says what the tours are planned for.
+// With --minutes, it's `outing_plans.make` that gets the town, and says what the tours are planned
+// for.
 claim before plans.make(town) {
   (any cli.read<Options>(_, _, _, _, _) returned options { options.minutes is not none })
     or any closures.close(_, _) returned closed { closed == town }
 }
 
-claim before sundays.make(town, budget) {
+claim before outing_plans.make(town, budget) {
   (any closures.close(_, _) returned closed { closed == town })
     and any cli.read<Options>(_, _, _, _, _) returned options {
       options.minutes == budget.minutes
@@ -73,7 +74,7 @@ claim before Console.print(text) {
     if options.minutes is none {
       any plans.make(town) returned some(plan) { text == report.of(town, plan).trim_suffix("\n") }
     } else {
-      any sundays.make(town, budget) returned some(plan) {
+      any outing_plans.make(town, budget) returned some(plan) {
         text == report.of_outings(town, budget, plan).trim_suffix("\n")
       }
     }
@@ -89,7 +90,7 @@ claim before report.of(town, plan) {
 
 claim before report.of_outings(town, _, plan) {
   any cli.read<Options>(_, _, _, _, _) returned options {
-    plan.schedule.outings.all(outing => closures.keeps_off(town, outing.steps, options.closed))
+    plan.tour.outings.all(outing => closures.keeps_off(town, outing.steps, options.closed))
   }
 }
 
@@ -118,7 +119,7 @@ fn close_streets(take town: Town, options: Options) -> Town {
   }
 }
 
-// Returns none if the drive isn't to be split.
+// Returns none if the drive isn't to be cut into outings.
 fn read_budget(options: Options) -> Budget? {
   minutes = options.minutes else {
     var messages = List<Text>()
@@ -152,13 +153,13 @@ fn run(options: Options) {
 
   truck_width = cell_readers.parse_width(options.truck_width)
     else fail Failure.bad_input(["--truck-width must be meters, such as 2.45"])
-  limit = read_budget(options)
+  budget = read_budget(options)
   StreetFile { town: as_read, warning_lines } =
     read_streets(options.streets, options.station, truck_width)
   town = close_streets(as_read, options)
-  text = if limit is some(budget) {
-    plan = sundays.make(town, budget) else fail Failure.no_valid_tour
-    report.of_outings(town, budget, plan)
+  text = if budget is some(outing_budget) {
+    plan = outing_plans.make(town, outing_budget) else fail Failure.no_valid_tour
+    report.of_outings(town, outing_budget, plan)
   } else {
     plan = plans.make(town) else fail Failure.no_valid_tour
     report.of(town, plan)

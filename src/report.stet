@@ -3,8 +3,8 @@ import printf
 import unicode
 import ./budgets { Budget }
 import ./plans { Plan, Planner }
-import ./schedules { Schedule }
-import ./sundays
+import ./cut_tours { CutTour }
+import ./outing_plans
 import ./surveys { Obstacle, Status }
 import ./tours { Step, Tour }
 import ./towns { Leg, Town }
@@ -20,24 +20,24 @@ pub fn of(town: Town, plan: Plan) -> Text {
   ].join("\n")
 }
 
-pub fn of_outings(town: Town, budget: Budget, plan: sundays.Plan) -> Text {
-  nearest_first = plan.nearest_first.map(schedule => schedule_figures(town, schedule))
-  balanced = plan.balanced.map(schedule => schedule_figures(town, schedule))
+pub fn of_outings(town: Town, budget: Budget, plan: outing_plans.Plan) -> Text {
+  nearest_first = plan.nearest_first.map(cut_tour => cut_tour_figures(town, cut_tour))
+  balanced = plan.balanced.map(cut_tour => cut_tour_figures(town, cut_tour))
   [
-    outing_lists(town, budget, plan.schedule),
+    outing_lists(town, budget, plan.tour),
     coverage(town, plan.statuses),
     comparison(["Outings"] + distance_columns, nearest_first, balanced, plan.winner),
   ].join("\n")
 }
 
 // Each outing's title and turn list.
-fn outing_lists(town: Town, budget: Budget, schedule: Schedule) -> Text {
+fn outing_lists(town: Town, budget: Budget, cut_tour: CutTour) -> Text {
   forks = turns.fork_legs(town)
-  if schedule.outings.is_empty() { return turn_list(town, forks, []) }
+  if cut_tour.outings.is_empty() { return turn_list(town, forks, []) }
 
   var lists = List<Text>()
-  for index, outing in schedule.outings {
-    name = "Outing {(index + 1).with_commas()} of {schedule.outings.size.with_commas()}"
+  for index, outing in cut_tour.outings {
+    name = "Outing {(index + 1).with_commas()} of {cut_tour.outings.size.with_commas()}"
     time = "{outing.minutes(town, budget).with_commas()} min"
     turn_lines = turn_list(town, forks, outing.steps)
     lists.push("{name}: {distance(outing.meters(town))}, {time}\n{turn_lines}")
@@ -97,10 +97,10 @@ fn tour_figures(town: Town, tour: Tour) -> Figures {
   Figures { meters: tour.meters, cells: distance_cells(town, tour.meters, tour.steps) }
 }
 
-fn schedule_figures(town: Town, schedule: Schedule) -> Figures {
-  steps = schedule.outings.flat_map(outing => outing.steps)
-  cells = [schedule.outings.size.with_commas()] + distance_cells(town, schedule.meters, steps)
-  Figures { meters: schedule.meters, cells }
+fn cut_tour_figures(town: Town, cut_tour: CutTour) -> Figures {
+  steps = cut_tour.outings.flat_map(outing => outing.steps)
+  cells = [cut_tour.outings.size.with_commas()] + distance_cells(town, cut_tour.meters, steps)
+  Figures { meters: cut_tour.meters, cells }
 }
 
 fn distance_cells(town: Town, total: Int, steps: [Step]) -> List<Text> {

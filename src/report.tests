@@ -172,14 +172,14 @@ fn model_title(town: Town, budget: Budget, number: Int, count: Int, steps: [Step
   "Outing {number} of {count}: {meters.with_commas()} m, {minutes.with_commas()} min"
 }
 
-fn all_legs(schedule: Schedule) -> List<Leg> {
-  schedule.outings.flat_map(outing => outing.steps.map(step => step.leg))
+fn all_legs(cut_tour: CutTour) -> List<Leg> {
+  cut_tour.outings.flat_map(outing => outing.steps.map(step => step.leg))
 }
 
 // Checks every line of the report on a town's outings.
 fn check_outings_report(drawn: Town, budget: Budget) {
   town = with_lookalikes_renamed(drawn)
-  plan = sundays.make(town, budget) else panic("there's no plan")
+  plan = outing_plans.make(town, budget) else panic("there's no plan")
   (some(first), some(second)) = (plan.nearest_first, plan.balanced) else panic("a tour is invalid")
   saving = model.meters_of(town, all_legs(first)) - model.meters_of(town, all_legs(second))
   has_old_fewer = first.outings.size < second.outings.size

@@ -3,7 +3,7 @@ import ./budgets { Budget }
 import ./cuts { Stop }
 import ./far_streets
 import ./old_module { Pathfinder }
-import ./schedules { Outing }
+import ./cut_tours { Outing }
 import ./station_drives { StationDrives }
 import ./tours { Step, Tour }
 import ./towns { Leg, Town }

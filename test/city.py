@@ -245,7 +245,7 @@ assert city.new_connecting < 0.75 * city.old_connecting, "it should save a quart
 print(city.report.split("\n\n")[-1], end="")
 check_notes(list(make_city(SIDE, 0.4, 1)), city.report)
 
-# Sundays of four hours, and then inspections so slow that no outing has room for a second street.
+# Outings of four hours, and then inspections so slow that no outing has room for a second street.
 outings, too_far = check_outings(list(make_city(SIDE, 0.4, 1)), 240, 30, 3)
 assert outings > 1
 outings, too_far = check_outings(list(make_city(SIDE, 1, 2)), 1_500, 10_000, 3)

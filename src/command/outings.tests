@@ -2,7 +2,7 @@
 import server/scenarios { CommandResult, run_command }
 import ./harness { refused, town_with_obstacles, usual_arguments, village, with_file, with_streets }
 
-test "the drive is split into outings, each with a title and a turn list" with scenarios {
+test "the drive is cut into outings, each with a title and a turn list" with scenarios {
   // With a longer Lautaro, there's only one shortest drive from the station to Escuela.
   file = village.replace("Lautaro,Cuartel,Posta,140", "Lautaro,Cuartel,Posta,155")
   with_file(file, () => {

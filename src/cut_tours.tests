@@ -2,10 +2,10 @@ import ./model { backward, forward, listed, one_way, town_of, two_way }
 import ./towns { Leg }
 
 // Two listed dead ends from the station, and a one-way street beside the second.
-fn check(minutes: budgets.Minutes, outings: [List<Step>]) -> Schedule? {
+fn check(minutes: budgets.Minutes, outings: [List<Step>]) -> CutTour? {
   town = town_of([listed(two_way(0, 1, 1_000)), listed(two_way(0, 2, 100)), one_way(0, 2, 10)])
   budget = Budget { minutes, inspect_pace: 30, drive_pace: 3 }
-  Schedule.of(town, budget, surveys.survey(town), outings.map(steps => Outing { steps }))
+  CutTour.of(town, budget, surveys.survey(town), outings.map(steps => Outing { steps }))
 }
 
 fn inspect(leg: Leg) -> Step { Step { leg, purpose: :inspect } }

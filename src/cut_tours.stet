@@ -26,8 +26,8 @@ fn Outing.is_allowed(self, town: Town, budget: Budget) -> Bool {
     and @minutes(town, budget) <= budget.minutes
 }
 
-// Only `Schedule.of` makes one.
-pub type Schedule { pub readonly outings: List<Outing>, pub readonly meters: Int }
+// A tour whose outings have passed the check. Only `CutTour.of` makes one.
+pub type CutTour { pub readonly outings: List<Outing>, pub readonly meters: Int }
 
 // Whether an outing is a legal round trip, whose exact time is within the budget.
 pub spec fn is_allowed(town: Town, budget: Budget, outing: Outing) -> Bool {
@@ -60,12 +60,12 @@ pub spec fn is_valid(town: Town, budget: Budget, statuses: [Status], outings: [O
 }
 
 // Returns none if the outings break a rule.
-pub fn Schedule.of(town: Town, budget: Budget, statuses: [Status], outings: [Outing]) -> Schedule? {
+pub fn CutTour.of(town: Town, budget: Budget, statuses: [Status], outings: [Outing]) -> CutTour? {
   require statuses.size == town.streets.size
 
   claim (result is not none) == is_valid(town, budget, statuses, outings)
-  claim if result is some(schedule) {
-    schedule.outings == outings and schedule.meters == length(town, outings)
+  claim if result is some(cut_tour) {
+    cut_tour.outings == outings and cut_tour.meters == length(town, outings)
   }
 
   var inspections = List.filled(statuses.size, 0)
@@ -90,5 +90,5 @@ pub fn Schedule.of(town: Town, budget: Budget, statuses: [Status], outings: [Out
     if inspections[street] != if status is :due { 1 } else { 0 } { return none }
   }
 
-  Schedule { outings, meters: outings.sum(outing => outing.meters(town)) }
+  CutTour { outings, meters: outings.sum(outing => outing.meters(town)) }
 }

@@ -3,27 +3,27 @@ import ./budgets { Budget }
 import ./far_streets
 import ./plans { Planner }
 import ./rules
-import ./schedules { Schedule }
+import ./cut_tours { CutTour }
 import ./split_tour
 import ./station_drives { StationDrives }
 import ./surveys { Status }
 import ./tours { Tour }
 import ./towns { Leg, Street, Town }
 
-// A planner's schedule is none if its tour broke a rule, either before it was cut or after.
+// A planner's tour is none if it broke a rule, either before it was cut or after.
 pub data Plan {
   statuses: List<Status>,
-  nearest_first: Schedule?,
-  balanced: Schedule?,
+  nearest_first: CutTour?,
+  balanced: CutTour?,
   winner: Planner,
-  schedule: Schedule,
+  tour: CutTour,
 }
 
-// Returns none if neither tour gives a valid schedule, which takes a bug.
+// Returns none if neither tour is valid once it's cut, which takes a bug.
 pub fn make(town: Town, budget: Budget) -> Plan? {
   // Every outing is a legal drive from the station and back, and none takes too long.
   claim if result is some(plan) {
-    plan.schedule.outings.all(outing => schedules.is_allowed(town, budget, outing))
+    plan.tour.outings.all(outing => cut_tours.is_allowed(town, budget, outing))
   }
 
   // No listed street is missed, or inspected twice, if any legal round trip could inspect it in
@@ -32,7 +32,7 @@ pub fn make(town: Town, budget: Budget) -> Plan? {
     every trip: List<Leg> {
       every index, leg in trip {
         if rules.fits_alone(town, budget, trip, index) and town.streets[leg.street].is_listed {
-          schedules.inspection_count(plan.schedule.outings, leg.street) == 1
+          cut_tours.inspection_count(plan.tour.outings, leg.street) == 1
         }
       }
     }
@@ -42,7 +42,7 @@ pub fn make(town: Town, budget: Budget) -> Plan? {
   claim if result is some(plan) {
     plan.statuses.size == town.streets.size and every street in 0..town.streets.size {
       marks = if plan.statuses[street] is :unreachable(_) { 1 } else { 0 }
-      schedules.inspection_count(plan.schedule.outings, street) + marks
+      cut_tours.inspection_count(plan.tour.outings, street) + marks
         == if town.streets[street].is_listed { 1 } else { 0 }
     }
   }
@@ -74,8 +74,8 @@ pub fn make(town: Town, budget: Budget) -> Plan? {
 
   // The volunteers never drive further than they would have on a cut tour that keeps the rules.
   claim every split_tour.outings(_, _, _, _) returned outings {
-    if result is some(plan) and schedules.is_valid(town, budget, plan.statuses, outings) {
-      schedules.length(town, plan.schedule.outings) <= schedules.length(town, outings)
+    if result is some(plan) and cut_tours.is_valid(town, budget, plan.statuses, outings) {
+      cut_tours.length(town, plan.tour.outings) <= cut_tours.length(town, outings)
     }
   }
 
@@ -102,7 +102,7 @@ fn cut(
   drives: StationDrives,
   statuses: [Status],
   tour: Tour?,
-) -> Schedule? {
+) -> CutTour? {
   claim split_tour.outings.calls.size == if tour is none { 0 } else { 1 }
   claim before split_tour.outings(in_town, within, _, whole) {
     in_town == town and within == budget and tour == whole
@@ -110,30 +110,28 @@ fn cut(
 
   claim if tour is none { result is none }
   claim every split_tour.outings(_, _, _, _) returned outings {
-    if result is some(schedule) {
-      schedule.outings == outings and schedule.meters == schedules.length(town, outings)
+    if result is some(cut_tour) {
+      cut_tour.outings == outings and cut_tour.meters == cut_tours.length(town, outings)
     } else {
-      not schedules.is_valid(town, budget, statuses, outings)
+      not cut_tours.is_valid(town, budget, statuses, outings)
     }
   }
 
-  Schedule.of(town, budget, statuses, split_tour.outings(town, budget, drives, try tour))
+  CutTour.of(town, budget, statuses, split_tour.outings(town, budget, drives, try tour))
 }
 
-// Chooses the shorter valid schedule. A tie goes to fewer outings, and then to the balanced one.
-fn choose(statuses: [Status], nearest_first: Schedule?, balanced: Schedule?) -> Plan? {
+// Chooses the shorter valid cut tour. A tie goes to fewer outings, and then to the balanced one.
+fn choose(statuses: [Status], nearest_first: CutTour?, balanced: CutTour?) -> Plan? {
   claim is_choice(nearest_first, balanced, result)
 
-  if balanced is some(schedule) and not (nearest_first is some(rival) and beats(rival, schedule)) {
-    return Plan { statuses, nearest_first, balanced, winner: :balanced, schedule }
+  if balanced is some(cut_tour) and not (nearest_first is some(rival) and beats(rival, cut_tour)) {
+    return Plan { statuses, nearest_first, balanced, winner: :balanced, tour: cut_tour }
   }
 
-  Plan { statuses, nearest_first, balanced, winner: :nearest_first, schedule: try nearest_first }
+  Plan { statuses, nearest_first, balanced, winner: :nearest_first, tour: try nearest_first }
 }
 
-fn beats(a: Schedule, b: Schedule) -> Bool {
-  (a.meters, a.outings.size) < (b.meters, b.outings.size)
-}
+fn beats(a: CutTour, b: CutTour) -> Bool { (a.meters, a.outings.size) < (b.meters, b.outings.size) }
 
 // Whether `planned` is the same town, but lists just the streets that are due.
 spec fn lists_only_due(town: Town, statuses: [Status], planned: Town) -> Bool {
@@ -146,8 +144,8 @@ spec fn lists_only_due(town: Town, statuses: [Status], planned: Town) -> Bool {
     }
 }
 
-// Whether a plan files each schedule under its own planner, and follows the better valid one.
-spec fn is_choice(nearest_first: Schedule?, balanced: Schedule?, choice: Plan?) -> Bool {
+// Whether a plan files each cut tour under its own planner, and follows the better valid one.
+spec fn is_choice(nearest_first: CutTour?, balanced: CutTour?, choice: Plan?) -> Bool {
   plan = choice else return nearest_first is none and balanced is none
   does_old_win = match (nearest_first, balanced) {
     (some(first), some(second)) if first.meters != second.meters => first.meters < second.meters
@@ -158,5 +156,5 @@ spec fn is_choice(nearest_first: Schedule?, balanced: Schedule?, choice: Plan?) 
   plan.nearest_first == nearest_first
     and plan.balanced == balanced
     and (plan.winner is :nearest_first) == does_old_win
-    and plan.schedule == if does_old_win { nearest_first } else { balanced }
+    and plan.tour == if does_old_win { nearest_first } else { balanced }
 }

@@ -1,20 +1,20 @@
 import ./districts
 import ./model { Allowance, Junction, Sketch, backward, forward, listed, one_way, town_of, two_way }
 import ./old_module { Pathfinder }
-import ./schedules { Outing }
+import ./cut_tours { Outing }
 import ./slow_cuts
 import ./tours { Step }
 
 const a_day = Budget { minutes: 480, inspect_pace: 30, drive_pace: 3 }
 
-// A schedule whose outings each go this many times around a loop of 1 m, where nothing is due.
-fn laps(counts: [Size]) -> Schedule? {
+// A cut tour whose outings each go this many times around a loop of 1 m, where nothing is due.
+fn laps(counts: [Size]) -> CutTour? {
   lap = Step { leg: forward(0), purpose: :repeat }
   outings = counts.map(count => Outing { steps: List.filled(count, lap) })
-  Schedule.of(town_of([two_way(0, 0, 1)]), a_day, [:unlisted], outings)
+  CutTour.of(town_of([two_way(0, 0, 1)]), a_day, [:unlisted], outings)
 }
 
-test "the shorter valid schedule wins, then the one with fewer outings, then the balanced one" {
+test "the shorter valid cut tour wins, then the one with fewer outings, then the balanced one" {
   expect choose([], laps([1, 1]), laps([3]))?.winner == :nearest_first
   expect choose([], laps([3]), laps([1, 1]))?.winner == :balanced
   expect choose([], laps([2]), laps([1, 1]))?.winner == :nearest_first
@@ -31,8 +31,8 @@ fn check_plan(drawn: Town, budget: Budget) {
   uncut = plans.make(model.with_only_near_listed(town, budget)) else panic("there's no uncut plan")
   pairs = [(uncut.nearest_first, plan.nearest_first), (uncut.balanced, plan.balanced)]
   for pair in pairs {
-    (some(tour), some(schedule)) = pair else panic("a tour is invalid")
-    expect schedule.outings.map(outing => slow_cuts.outline(town, outing.steps))
+    (some(tour), some(cut_tour)) = pair else panic("a tour is invalid")
+    expect cut_tour.outings.map(outing => slow_cuts.outline(town, outing.steps))
       == slow_cuts.best(town, budget, tour.steps)
   }
 }
