@@ -1,10 +1,10 @@
 // Has both tours planned and cut into outings, and chooses between them.
 import ./budgets { Budget }
+import ./cuts
 import ./far_streets
 import ./plans { Planner }
 import ./rules
 import ./cut_tours { CutTour }
-import ./split_tour
 import ./station_drives { StationDrives }
 import ./surveys { Status }
 import ./tours { Tour }
@@ -73,7 +73,7 @@ pub fn make(town: Town, budget: Budget) -> Plan? {
   }
 
   // The volunteers never drive further than they would have on a cut tour that keeps the rules.
-  claim every split_tour.outings(_, _, _, _) returned outings {
+  claim every cuts.outings(_, _, _, _) returned outings {
     if result is some(plan) and cut_tours.is_valid(town, budget, plan.statuses, outings) {
       cut_tours.length(town, plan.tour.outings) <= cut_tours.length(town, outings)
     }
@@ -103,13 +103,13 @@ fn cut(
   statuses: [Status],
   tour: Tour?,
 ) -> CutTour? {
-  claim split_tour.outings.calls.size == if tour is none { 0 } else { 1 }
-  claim before split_tour.outings(in_town, within, _, whole) {
+  claim cuts.outings.calls.size == if tour is none { 0 } else { 1 }
+  claim before cuts.outings(in_town, within, _, whole) {
     in_town == town and within == budget and tour == whole
   }
 
   claim if tour is none { result is none }
-  claim every split_tour.outings(_, _, _, _) returned outings {
+  claim every cuts.outings(_, _, _, _) returned outings {
     if result is some(cut_tour) {
       cut_tour.outings == outings and cut_tour.meters == cut_tours.length(town, outings)
     } else {
@@ -117,7 +117,7 @@ fn cut(
     }
   }
 
-  CutTour.of(town, budget, statuses, split_tour.outings(town, budget, drives, try tour))
+  CutTour.of(town, budget, statuses, cuts.outings(town, budget, drives, try tour))
 }
 
 // Chooses the shorter valid cut tour. A tie goes to fewer outings, and then to the balanced one.
