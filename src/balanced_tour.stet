@@ -1,5 +1,5 @@
-// The new planner. It joins the due streets into one network, balances its junctions, and drives
-// the result as one closed tour.
+// The balanced planner. It joins the due streets into one network, balances its junctions, and
+// drives the result as one closed tour.
 import ./balance
 import ./groups
 import ./old_module { Pathfinder }

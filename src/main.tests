@@ -60,7 +60,7 @@ test "the turn list is printed, and the streets that are out of reach are named"
   })
 }
 
-// The old rule finishes the triangle, and then has to go back for the dead end.
+// The nearest-first rule finishes the triangle, and then has to go back for the dead end.
 const triangle_with_dead_end = """
   Prat,Cuartel,Plaza,100,no,,yes,
   Colón,Plaza,Muelle,100,no,,yes,

@@ -97,7 +97,7 @@ test "a drive joins the nearest start and goal on a district's far sides" (
   expect_nearest_drive(districts.draw(4, 25, scale, 0, seed), [0, 2, 3], [96, 97, 99])
 }
 
-test "the old tour doesn't take a street with no way back" {
+test "the nearest-first tour doesn't take a street with no way back" {
   town = town_of([listed(one_way(0, 1, 1)), listed(two_way(0, 2, 5))])
   var pathfinder = Pathfinder.open(town)
   expect pathfinder.nearest_first_tour(0) == [forward(1), backward(1)]
@@ -122,13 +122,17 @@ fn expect_nearest_first(town: Town) {
   }
 }
 
-test "the old tour is valid, and always heads for the nearest unchecked street" (
+test "the nearest-first tour is valid, and always heads for the nearest unchecked street" (
   sketches: List<Sketch>,
   station: Junction,
 ) {
   expect_nearest_first(model.sketched(sketches, station))
 }
 
-test "the old tour keeps to its rule across a district" (scale: Scale, share: Percent, seed: u64) {
+test "the nearest-first tour keeps to its rule across a district" (
+  scale: Scale,
+  share: Percent,
+  seed: u64,
+) {
   expect_nearest_first(districts.draw(7, 6, scale, share, seed))
 }

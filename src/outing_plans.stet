@@ -62,10 +62,11 @@ pub fn make(town: Town, budget: Budget) -> Plan? {
 
   claim any plans.make(_) returned uncut {
     if uncut is some(whole) {
-      any cut(_, _, _, _, old_tour) returned nearest_first {
-        old_tour == whole.nearest_first and any cut(_, _, _, _, new_tour) returned balanced {
-          new_tour == whole.balanced and is_choice(nearest_first, balanced, result)
-        }
+      any cut(_, _, _, _, nearest_first_tour) returned nearest_first {
+        nearest_first_tour == whole.nearest_first
+          and any cut(_, _, _, _, balanced_tour) returned balanced {
+            balanced_tour == whole.balanced and is_choice(nearest_first, balanced, result)
+          }
       }
     } else {
       result is none
@@ -147,7 +148,7 @@ spec fn lists_only_due(town: Town, statuses: [Status], planned: Town) -> Bool {
 // Whether a plan files each cut tour under its own planner, and follows the better valid one.
 spec fn is_choice(nearest_first: CutTour?, balanced: CutTour?, choice: Plan?) -> Bool {
   plan = choice else return nearest_first is none and balanced is none
-  does_old_win = match (nearest_first, balanced) {
+  does_nearest_first_win = match (nearest_first, balanced) {
     (some(first), some(second)) if first.meters != second.meters => first.meters < second.meters
     (some(first), some(second)) => first.outings.size < second.outings.size
     else => balanced is none
@@ -155,6 +156,6 @@ spec fn is_choice(nearest_first: CutTour?, balanced: CutTour?, choice: Plan?) ->
 
   plan.nearest_first == nearest_first
     and plan.balanced == balanced
-    and (plan.winner is :nearest_first) == does_old_win
-    and plan.tour == if does_old_win { nearest_first } else { balanced }
+    and (plan.winner is :nearest_first) == does_nearest_first_win
+    and plan.tour == if does_nearest_first_win { nearest_first } else { balanced }
 }

@@ -51,9 +51,9 @@ pub fn make(town: Town) -> Plan? {
   }
 
   // The plan compares just what they proposed, and there's no plan only if both fail the check.
-  claim every Pathfinder.nearest_first_tour(_, _) returned old_legs {
-    every balanced_tour.plan(_, _, _) returned new_legs {
-      is_choice(town, surveys.survey(town), old_legs, new_legs, result)
+  claim every Pathfinder.nearest_first_tour(_, _) returned nearest_first_legs {
+    every balanced_tour.plan(_, _, _) returned balanced_legs {
+      is_choice(town, surveys.survey(town), nearest_first_legs, balanced_legs, result)
     }
   }
 
@@ -68,19 +68,24 @@ pub fn make(town: Town) -> Plan? {
 
   statuses = surveys.survey(town)
   var pathfinder = Pathfinder.open(town)
-  old_legs = pathfinder.nearest_first_tour(town.station)
-  new_legs = balanced_tour.plan(town, surveys.due_legs(statuses), edit pathfinder)
-  choose(town, statuses, old_legs, new_legs)
+  nearest_first_legs = pathfinder.nearest_first_tour(town.station)
+  balanced_legs = balanced_tour.plan(town, surveys.due_legs(statuses), edit pathfinder)
+  choose(town, statuses, nearest_first_legs, balanced_legs)
 }
 
 // Chooses the shorter valid tour. A tie goes to the balanced one.
-fn choose(town: Town, statuses: [Status], old_legs: [Leg], new_legs: [Leg]) -> Plan? {
+fn choose(
+  town: Town,
+  statuses: [Status],
+  nearest_first_legs: [Leg],
+  balanced_legs: [Leg],
+) -> Plan? {
   require statuses.size == town.streets.size
 
-  claim is_choice(town, statuses, old_legs, new_legs, result)
+  claim is_choice(town, statuses, nearest_first_legs, balanced_legs, result)
 
-  nearest_first = Tour.of(town, statuses, old_legs)
-  balanced = Tour.of(town, statuses, new_legs)
+  nearest_first = Tour.of(town, statuses, nearest_first_legs)
+  balanced = Tour.of(town, statuses, balanced_legs)
   if balanced is some(tour) and not (nearest_first is some(rival) and rival.meters < tour.meters) {
     return Plan { statuses, nearest_first, balanced, winner: :balanced, tour }
   }
@@ -92,21 +97,23 @@ fn choose(town: Town, statuses: [Status], old_legs: [Leg], new_legs: [Leg]) -> P
 spec fn is_choice(
   town: Town,
   statuses: [Status],
-  old_legs: [Leg],
-  new_legs: [Leg],
+  nearest_first_legs: [Leg],
+  balanced_legs: [Leg],
   choice: Plan?,
 ) -> Bool {
-  is_old_valid = tours.is_valid(town, statuses, old_legs)
-  is_new_valid = tours.is_valid(town, statuses, new_legs)
-  plan = choice else return not is_old_valid and not is_new_valid
-  is_old_shorter = rules.length(town, old_legs) < rules.length(town, new_legs)
-  does_old_win = is_old_valid and (is_old_shorter or not is_new_valid)
+  is_nearest_first_valid = tours.is_valid(town, statuses, nearest_first_legs)
+  is_balanced_valid = tours.is_valid(town, statuses, balanced_legs)
+  plan = choice else return not is_nearest_first_valid and not is_balanced_valid
+  is_nearest_first_shorter =
+    rules.length(town, nearest_first_legs) < rules.length(town, balanced_legs)
+  does_nearest_first_win =
+    is_nearest_first_valid and (is_nearest_first_shorter or not is_balanced_valid)
 
   plan.statuses == statuses
-    and is_checked_proposal(town, statuses, old_legs, plan.nearest_first)
-    and is_checked_proposal(town, statuses, new_legs, plan.balanced)
-    and (plan.winner is :nearest_first) == does_old_win
-    and plan.tour == if does_old_win { plan.nearest_first } else { plan.balanced }
+    and is_checked_proposal(town, statuses, nearest_first_legs, plan.nearest_first)
+    and is_checked_proposal(town, statuses, balanced_legs, plan.balanced)
+    and (plan.winner is :nearest_first) == does_nearest_first_win
+    and plan.tour == if does_nearest_first_win { plan.nearest_first } else { plan.balanced }
 }
 
 // Whether `checked` has exactly these legs and their length, or is none because they're invalid.

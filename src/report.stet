@@ -131,10 +131,10 @@ fn comparison_row(planner: Planner, checked: Figures?) -> List<Text> {
   [title(planner)] + figures.cells
 }
 
-fn verdict(winner: Planner, old_meters: Int?, new_meters: Int?) -> Text {
+fn verdict(winner: Planner, nearest_first_meters: Int?, balanced_meters: Int?) -> Text {
   chosen = "The turn list follows the {title(winner)} tour"
-  (some(one), some(other)) =
-    (old_meters, new_meters) else return "{chosen}. The other broke a rule, which is a bug."
+  (some(one), some(other)) = (nearest_first_meters, balanced_meters)
+    else return "{chosen}. The other broke a rule, which is a bug."
   if one == other { return "{chosen}. The other is just as long." }
   "{chosen}, which is {distance((one - other).abs())} shorter."
 }

@@ -4,7 +4,7 @@ import ./lookalikes
 import ./model { Allowance, Junction, Sketch, forward, listed, one_way, town_of, two_way }
 import ./towns { Heading }
 
-test "the comparison says so when the old tour wins" {
+test "the comparison says so when the nearest-first tour wins" {
   town = town_of([listed(one_way(0, 1, 1)), two_way(1, 0, 5), two_way(1, 0, 9)])
   statuses = surveys.survey(town)
   tour = Tour.of(town, statuses, [forward(0), forward(1)]) else panic("that's a tour")
@@ -116,8 +116,9 @@ fn check_report(drawn: Town) -> Planner {
   town = with_lookalikes_renamed(drawn)
   plan = plans.make(town) else panic("there's no plan")
   (some(first), some(second)) = (plan.nearest_first, plan.balanced) else panic("a tour is invalid")
-  (old_legs, new_legs) = (first.steps.map(step => step.leg), second.steps.map(step => step.leg))
-  saving = model.meters_of(town, old_legs) - model.meters_of(town, new_legs)
+  (nearest_first_legs, balanced_legs) =
+    (first.steps.map(step => step.leg), second.steps.map(step => step.leg))
+  saving = model.meters_of(town, nearest_first_legs) - model.meters_of(town, balanced_legs)
   (winner, loser) = if saving < 0 { (first, second) } else { (second, first) }
 
   printed = of(town, plan)
@@ -133,8 +134,8 @@ fn check_report(drawn: Town) -> Planner {
 
   expect unpadded(parts[2]) == [
     "Tour Total Inspecting Connecting Repeated",
-    model_row(town, "nearest-first", old_legs),
-    model_row(town, "balanced", new_legs),
+    model_row(town, "nearest-first", nearest_first_legs),
+    model_row(town, "balanced", balanced_legs),
     model_verdict(saving, "balanced"),
   ]
 
@@ -158,7 +159,7 @@ test "a drawn district's report is right, and a driver can follow either tour" (
   _ = check_report(districts.draw(5, 5, scale, listed_share, seed))
 }
 
-// The old tour wins a few of these, where little is listed.
+// The nearest-first tour wins a few of these, where little is listed.
 test "the turn list follows the winner, in districts where each planner wins" {
   winners = List.filled_by(40, seed => check_report(districts.draw(8, 8, :blocks, 10, u64(seed))))
   expect winners.has(:nearest_first) and winners.has(:balanced)
@@ -182,8 +183,8 @@ fn check_outings_report(drawn: Town, budget: Budget) {
   plan = outing_plans.make(town, budget) else panic("there's no plan")
   (some(first), some(second)) = (plan.nearest_first, plan.balanced) else panic("a tour is invalid")
   saving = model.meters_of(town, all_legs(first)) - model.meters_of(town, all_legs(second))
-  has_old_fewer = first.outings.size < second.outings.size
-  outings = if saving < 0 or (saving == 0 and has_old_fewer) {
+  has_nearest_first_fewer = first.outings.size < second.outings.size
+  outings = if saving < 0 or (saving == 0 and has_nearest_first_fewer) {
     first.outings
   } else {
     second.outings
@@ -206,7 +207,7 @@ fn check_outings_report(drawn: Town, budget: Budget) {
     "Tour Outings Total Inspecting Connecting Repeated",
     model_row(near, "nearest-first {first.outings.size}", all_legs(first)),
     model_row(near, "balanced {second.outings.size}", all_legs(second)),
-    model_verdict(saving, if has_old_fewer { "nearest-first" } else { "balanced" }),
+    model_verdict(saving, if has_nearest_first_fewer { "nearest-first" } else { "balanced" }),
   ]
 }
 

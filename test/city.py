@@ -18,7 +18,7 @@ STATION = (0, 0)
 HEADINGS = {"north": (0, 1), "east": (1, 0), "south": (0, -1), "west": (-1, 0)}
 
 Street = namedtuple("Street", "name start end meters is_one_way is_narrow is_listed")
-Outcome = namedtuple("Outcome", "report winner old_connecting new_connecting")
+Outcome = namedtuple("Outcome", "report winner nearest_first_connecting balanced_connecting")
 
 
 def label(junction):
@@ -123,11 +123,13 @@ def check(streets):
     assert sorted(named) == sorted(
         f"{s.name}, from {label(s.start)} to {label(s.end)}" for s in listed - due)
 
-    old, new = comparison_rows(comparison)
-    winner, row = ("nearest-first", old) if old[0] < new[0] else ("balanced", new)
+    nearest_first, balanced = comparison_rows(comparison)
+    does_nearest_first_win = nearest_first[0] < balanced[0]
+    winner, row = (("nearest-first", nearest_first) if does_nearest_first_win
+                   else ("balanced", balanced))
     assert f"follows the {winner} tour" in comparison
     assert row == figures(passes)
-    return Outcome(report, winner, old[2], new[2])
+    return Outcome(report, winner, nearest_first[2], balanced[2])
 
 
 def distances(legal):
@@ -187,9 +189,10 @@ def check_outings(streets, minutes, inspect_pace, drive_pace):
         if s in needs:
             assert reason == f"too far for one outing (needs {needs[s]:,} min)"
 
-    old, new = comparison_rows(comparison)
-    does_old_win = (old[1], old[0]) < (new[1], new[0])
-    winner, row = ("nearest-first", old) if does_old_win else ("balanced", new)
+    nearest_first, balanced = comparison_rows(comparison)
+    does_nearest_first_win = (nearest_first[1], nearest_first[0]) < (balanced[1], balanced[0])
+    winner, row = (("nearest-first", nearest_first) if does_nearest_first_win
+                   else ("balanced", balanced))
     assert f"follows the {winner} tour" in comparison
     assert row == [len(outings), *figures(passes)]
     return len(outings), len(needs) - len(due)
@@ -241,7 +244,8 @@ assert winners == {"nearest-first", "balanced"}, "each planner should win in som
 
 city = check(list(make_city(SIDE, 0.4, 1)))
 assert city.winner == "balanced"
-assert city.new_connecting < 0.75 * city.old_connecting, "it should save a quarter of that distance"
+assert city.balanced_connecting < 0.75 * city.nearest_first_connecting, (
+    "it should save a quarter of that distance")
 print(city.report.split("\n\n")[-1], end="")
 check_notes(list(make_city(SIDE, 0.4, 1)), city.report)
 
