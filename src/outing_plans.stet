@@ -1,8 +1,9 @@
-// Has both tours planned and cut into outings, and chooses between them.
+// Makes the plan for --minutes. far_streets sets aside the streets that fit in no outing, plans has
+// both tours planned for the rest, cuts cuts each into outings, and cut_tours checks those.
 import ./budgets { Budget }
 import ./cuts
 import ./far_streets
-import ./plans { Planner }
+import ./plans { Plan }
 import ./rules
 import ./cut_tours { CutTour }
 import ./station_drives { StationDrives }
@@ -10,17 +11,8 @@ import ./surveys { Status }
 import ./tours { Tour }
 import ./towns { Leg, Street, Town }
 
-// A planner's tour is none if it broke a rule, either before it was cut or after.
-pub data Plan {
-  statuses: List<Status>,
-  nearest_first: CutTour?,
-  balanced: CutTour?,
-  winner: Planner,
-  tour: CutTour,
-}
-
 // Returns none if neither tour is valid once it's cut, which takes a bug.
-pub fn make(town: Town, budget: Budget) -> Plan? {
+pub fn make(town: Town, budget: Budget) -> Plan<CutTour>? {
   // Every outing is a legal drive from the station and back, and none takes too long.
   claim if result is some(plan) {
     plan.tour.outings.all(outing => cut_tours.is_allowed(town, budget, outing))
@@ -85,7 +77,7 @@ pub fn make(town: Town, budget: Budget) -> Plan? {
   uncut = try plans.make(with_only_due_listed(town, statuses))
   nearest_first = cut(town, budget, drives, statuses, uncut.nearest_first)
   balanced = cut(town, budget, drives, statuses, uncut.balanced)
-  choose(statuses, nearest_first, balanced)
+  plans.choose(statuses, nearest_first, balanced, beats)
 }
 
 fn with_only_due_listed(take town: Town, statuses: [Status]) -> Town {
@@ -121,17 +113,7 @@ fn cut(
   CutTour.of(town, budget, statuses, cuts.outings(town, budget, drives, try tour))
 }
 
-// Chooses the shorter valid cut tour. A tie goes to fewer outings, and then to the balanced one.
-fn choose(statuses: [Status], nearest_first: CutTour?, balanced: CutTour?) -> Plan? {
-  claim is_choice(nearest_first, balanced, result)
-
-  if balanced is some(cut_tour) and not (nearest_first is some(rival) and beats(rival, cut_tour)) {
-    return Plan { statuses, nearest_first, balanced, winner: :balanced, tour: cut_tour }
-  }
-
-  Plan { statuses, nearest_first, balanced, winner: :nearest_first, tour: try nearest_first }
-}
-
+// The shorter is the better, and of two that are equally long, the one with fewer outings.
 fn beats(a: CutTour, b: CutTour) -> Bool { (a.meters, a.outings.size) < (b.meters, b.outings.size) }
 
 // Whether `planned` is the same town, but lists just the streets that are due.
@@ -146,7 +128,7 @@ spec fn lists_only_due(town: Town, statuses: [Status], planned: Town) -> Bool {
 }
 
 // Whether a plan files each cut tour under its own planner, and follows the better valid one.
-spec fn is_choice(nearest_first: CutTour?, balanced: CutTour?, choice: Plan?) -> Bool {
+spec fn is_choice(nearest_first: CutTour?, balanced: CutTour?, choice: Plan<CutTour>?) -> Bool {
   plan = choice else return nearest_first is none and balanced is none
   does_nearest_first_win = match (nearest_first, balanced) {
     (some(first), some(second)) if first.meters != second.meters => first.meters < second.meters

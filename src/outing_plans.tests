@@ -14,15 +14,19 @@ fn laps(counts: [Size]) -> CutTour? {
   CutTour.of(town_of([two_way(0, 0, 1)]), a_day, [:unlisted], outings)
 }
 
+fn winner_of(nearest_first: CutTour?, balanced: CutTour?) -> plans.Planner? {
+  plans.choose([], nearest_first, balanced, beats)?.winner
+}
+
 test "the shorter valid cut tour wins, then the one with fewer outings, then the balanced one" {
-  expect choose([], laps([1, 1]), laps([3]))?.winner == :nearest_first
-  expect choose([], laps([3]), laps([1, 1]))?.winner == :balanced
-  expect choose([], laps([2]), laps([1, 1]))?.winner == :nearest_first
-  expect choose([], laps([1, 1]), laps([2]))?.winner == :balanced
-  expect choose([], laps([2]), laps([2]))?.winner == :balanced
-  expect choose([], none, laps([2]))?.winner == :balanced
-  expect choose([], laps([2]), none)?.winner == :nearest_first
-  expect choose([], none, none) is none
+  expect winner_of(laps([1, 1]), laps([3])) == :nearest_first
+  expect winner_of(laps([3]), laps([1, 1])) == :balanced
+  expect winner_of(laps([2]), laps([1, 1])) == :nearest_first
+  expect winner_of(laps([1, 1]), laps([2])) == :balanced
+  expect winner_of(laps([2]), laps([2])) == :balanced
+  expect winner_of(none, laps([2])) == :balanced
+  expect winner_of(laps([2]), none) == :nearest_first
+  expect winner_of(none, none) is none
 }
 
 fn check_plan(drawn: Town, budget: Budget) {

@@ -8,17 +8,17 @@ import ./towns { Leg, Town }
 
 pub type Planner = nearest_first | balanced
 
-// A planner's tour is none if it broke a rule.
-pub data Plan {
+// T is a Tour, or with --minutes a CutTour. A planner's is none if it broke a rule.
+pub data Plan<T> {
   statuses: List<Status>,
-  nearest_first: Tour?,
-  balanced: Tour?,
+  nearest_first: T?,
+  balanced: T?,
   winner: Planner,
-  tour: Tour,
+  tour: T,
 }
 
 // Returns none if both planners broke a rule, which takes a bug in each.
-pub fn make(town: Town) -> Plan? {
+pub fn make(town: Town) -> Plan<Tour>? {
   claim if result is some(plan) { rules.is_round_trip(town, tours.legs_of(plan.tour.steps)) }
 
   // No listed street is missed, or inspected twice, if any legal round trip goes along it.
@@ -70,23 +70,21 @@ pub fn make(town: Town) -> Plan? {
   var pathfinder = Pathfinder.open(town)
   nearest_first_legs = pathfinder.nearest_first_tour(town.station)
   balanced_legs = balanced_tour.plan(town, surveys.due_legs(statuses), edit pathfinder)
-  choose(town, statuses, nearest_first_legs, balanced_legs)
-}
-
-// Chooses the shorter valid tour. A tie goes to the balanced one.
-fn choose(
-  town: Town,
-  statuses: [Status],
-  nearest_first_legs: [Leg],
-  balanced_legs: [Leg],
-) -> Plan? {
-  require statuses.size == town.streets.size
-
-  claim is_choice(town, statuses, nearest_first_legs, balanced_legs, result)
-
   nearest_first = Tour.of(town, statuses, nearest_first_legs)
   balanced = Tour.of(town, statuses, balanced_legs)
-  if balanced is some(tour) and not (nearest_first is some(rival) and rival.meters < tour.meters) {
+  choose(statuses, nearest_first, balanced, is_shorter)
+}
+
+fn is_shorter(a: Tour, b: Tour) -> Bool { a.meters < b.meters }
+
+// Chooses the better valid tour. If neither beats the other, that's the balanced one.
+pub fn choose<T: Copy>(
+  statuses: [Status],
+  nearest_first: T?,
+  balanced: T?,
+  beats: fn(T, T) -> Bool,
+) -> Plan<T>? {
+  if balanced is some(tour) and not (nearest_first is some(rival) and beats(rival, tour)) {
     return Plan { statuses, nearest_first, balanced, winner: :balanced, tour }
   }
 
@@ -99,7 +97,7 @@ spec fn is_choice(
   statuses: [Status],
   nearest_first_legs: [Leg],
   balanced_legs: [Leg],
-  choice: Plan?,
+  choice: Plan<Tour>?,
 ) -> Bool {
   is_nearest_first_valid = tours.is_valid(town, statuses, nearest_first_legs)
   is_balanced_valid = tours.is_valid(town, statuses, balanced_legs)
@@ -125,7 +123,7 @@ spec fn is_checked_proposal(town: Town, statuses: [Status], legs: [Leg], checked
     and tours.are_first_passes_marked(tour.steps)
 }
 
-spec fn is_no_worse(town: Town, plan: Plan, legs: [Leg]) -> Bool {
+spec fn is_no_worse(town: Town, plan: Plan<Tour>, legs: [Leg]) -> Bool {
   not rules.is_tour(town, legs)
     or rules.length(town, tours.legs_of(plan.tour.steps)) <= rules.length(town, legs)
 }

@@ -1,18 +1,23 @@
 import ./model { Junction, Sketch, backward, closed, forward, listed, one_way, town_of, two_way }
 
+fn winner_of(town: Town, nearest_first: [Leg], balanced: [Leg]) -> Planner? {
+  statuses = surveys.survey(town)
+  checked = [nearest_first, balanced].map(legs => Tour.of(town, statuses, legs))
+  choose(statuses, checked[0], checked[1], is_shorter)?.winner
+}
+
 test "the shorter valid tour wins" {
   town = town_of([listed(one_way(0, 1, 1)), two_way(1, 0, 5), two_way(1, 0, 9)])
-  statuses = surveys.survey(town)
   short = [forward(0), forward(1)]
   long = [forward(0), forward(2)]
   illegal = [forward(0), backward(0)]  // This is the shortest of all.
 
-  expect choose(town, statuses, long, short)?.winner == :balanced
-  expect choose(town, statuses, short, long)?.winner == :nearest_first
-  expect choose(town, statuses, short, short)?.winner == :balanced
-  expect choose(town, statuses, illegal, long)?.winner == :balanced
-  expect choose(town, statuses, long, illegal)?.winner == :nearest_first
-  expect choose(town, statuses, illegal, illegal) is none
+  expect winner_of(town, long, short) == :balanced
+  expect winner_of(town, short, long) == :nearest_first
+  expect winner_of(town, short, short) == :balanced
+  expect winner_of(town, illegal, long) == :balanced
+  expect winner_of(town, long, illegal) == :nearest_first
+  expect winner_of(town, illegal, illegal) is none
 }
 
 test "both planners pass the checks, and each due street is inspected once" (

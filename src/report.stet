@@ -4,13 +4,12 @@ import unicode
 import ./budgets { Budget }
 import ./plans { Plan, Planner }
 import ./cut_tours { CutTour }
-import ./outing_plans
 import ./surveys { Obstacle, Status }
 import ./tours { Step, Tour }
 import ./towns { Leg, Town }
 import ./turns
 
-pub fn of(town: Town, plan: Plan) -> Text {
+pub fn of(town: Town, plan: Plan<Tour>) -> Text {
   nearest_first = plan.nearest_first.map(tour => tour_figures(town, tour))
   balanced = plan.balanced.map(tour => tour_figures(town, tour))
   [
@@ -20,7 +19,7 @@ pub fn of(town: Town, plan: Plan) -> Text {
   ].join("\n")
 }
 
-pub fn of_outings(town: Town, budget: Budget, plan: outing_plans.Plan) -> Text {
+pub fn of_outings(town: Town, budget: Budget, plan: Plan<CutTour>) -> Text {
   nearest_first = plan.nearest_first.map(cut_tour => cut_tour_figures(town, cut_tour))
   balanced = plan.balanced.map(cut_tour => cut_tour_figures(town, cut_tour))
   [

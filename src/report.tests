@@ -2,6 +2,7 @@ import ./districts { Percent, Scale }
 import ./driver
 import ./lookalikes
 import ./model { Allowance, Junction, Sketch, forward, listed, one_way, town_of, two_way }
+import ./outing_plans
 import ./towns { Heading }
 
 test "the comparison says so when the nearest-first tour wins" {
