@@ -1,5 +1,6 @@
 import ./budgets { Budget }
 import ./districts { Percent, Scale }
+import ./expectations { both_tours }
 import ./model { town_of, two_way }
 import ./plans
 import ./outing_plans
@@ -60,16 +61,13 @@ fn described(town: Town, steps: [Step]) -> List<Text> {
   })
 }
 
-fn both_tours(town: Town) -> List<List<Text>> {
-  plan = plans.make(town) else panic("there's no plan")
-  (some(first), some(second)) = (plan.nearest_first, plan.balanced) else panic("a tour is invalid")
-  [described(town, first.steps), described(town, second.steps)]
+fn described_tours(town: Town) -> List<List<Text>> {
+  both_tours(plans.make(town)).map(tour => described(town, tour.steps))
 }
 
-fn both_cut_tours(town: Town, budget: Budget) -> List<List<List<Text>>> {
-  plan = outing_plans.make(town, budget) else panic("there's no plan")
-  (some(first), some(second)) = (plan.nearest_first, plan.balanced) else panic("a tour is invalid")
-  [first, second].map(cut_tour => cut_tour.outings.map(outing => described(town, outing.steps)))
+fn described_outings(town: Town, budget: Budget) -> List<List<List<Text>>> {
+  both_tours(outing_plans.make(town, budget))
+    .map(tour => tour.outings.map(outing => described(town, outing.steps)))
 }
 
 type Avenue = Int where 0 <= it < 5
@@ -85,7 +83,7 @@ test "the tours and outings are those of the file without the closed rows, ties 
   names: List<Text> = ["Calle{across}", "Avenida{up}"]
   closed = close(as_read(drawn, drawn.streets), names)
   deleted = as_read(drawn, drawn.streets.filter(street => not names.has(street.name)))
-  expect both_tours(closed) == both_tours(deleted)
+  expect described_tours(closed) == described_tours(deleted)
 
   // An outing has room for about twelve blocks, unless their lengths are huge.
   budget = Budget {
@@ -94,5 +92,5 @@ test "the tours and outings are those of the file without the closed rows, ties 
     drive_pace: 1_000,
   }
 
-  expect both_cut_tours(closed, budget) == both_cut_tours(deleted, budget)
+  expect described_outings(closed, budget) == described_outings(deleted, budget)
 }

@@ -1,4 +1,5 @@
 import ./districts
+import ./expectations { both_tours, expect_best_cuts }
 import ./model { Allowance, Junction, Sketch, backward, forward, listed, one_way, town_of, two_way }
 import ./plans
 import ./slow_cuts
@@ -68,20 +69,10 @@ test "a street keeps its direction, unless it fits alone only in the other" {
   ]
 }
 
-// Compares the outings for each of a town's tours with the best of all the ways to cut it.
 fn check_cuts(drawn: Town, budget: Budget) {
   town = model.with_only_near_listed(slow_cuts.with_few_due(drawn), budget)
-  plan = plans.make(town) else panic("there's no plan")
-  for checked in [plan.nearest_first, plan.balanced] {
-    tour = checked else panic("a tour is invalid")
-    actual = outings(town, budget, StationDrives.of(town), tour)
-    for outing in actual {
-      expect model.end_of_drive(town, town.station, outing.steps.map(step => step.leg))
-        == town.station
-    }
-
-    expect actual.map(outing => slow_cuts.outline(town, outing.steps))
-      == slow_cuts.best(town, budget, tour.steps)
+  for tour in both_tours(plans.make(town)) {
+    expect_best_cuts(town, budget, tour, outings(town, budget, StationDrives.of(town), tour))
   }
 }
 

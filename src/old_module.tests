@@ -1,5 +1,6 @@
 // These tests call the real C code.
 import ./districts { Percent, Scale }
+import ./expectations { expect_shortest }
 import ./model {
   Junction, Sketch, backward, forward, listed, narrow, no_way, one_way, town_of, two_way,
 }
@@ -14,33 +15,22 @@ test "a drive goes around a one-way street and a narrow one" {
 }
 
 // `distances` has the model's distance from `from` to each junction.
-fn expect_shortest_drives(town: Town, edit pathfinder: Pathfinder, from: Size, distances: [Int]) {
+fn check_drives_from(town: Town, edit pathfinder: Pathfinder, from: Size, distances: [Int]) {
   for to, meters in distances {
-    if pathfinder.drive(from, to) is some(legs) {
-      expect model.end_of_drive(town, from, legs) == to and model.meters_of(town, legs) == meters
-    } else {
-      expect meters == no_way
-    }
+    expect_shortest(town, from, to, pathfinder.drive(from, to), meters)
   }
 }
 
 test "each drive is legal, and as short as can be" (sketches: List<Sketch>) {
   town = model.sketched(sketches, 0)
   var pathfinder = Pathfinder.open(town)
-  for from, row in model.distances(town) {
-    expect_shortest_drives(town, edit pathfinder, from, row)
-  }
+  for from, row in model.distances(town) { check_drives_from(town, edit pathfinder, from, row) }
 }
 
 test "each drive across a district is legal, and as short as can be" (scale: Scale, seed: u64) {
   town = districts.draw(12, 8, scale, 0, seed)
   var pathfinder = Pathfinder.open(town)
-  expect_shortest_drives(
-    town,
-    edit pathfinder,
-    town.station,
-    model.distances_from(town, town.station),
-  )
+  check_drives_from(town, edit pathfinder, town.station, model.distances_from(town, town.station))
 }
 
 test "each drive across a city of 1,600 junctions is legal, and as short as can be" {
@@ -48,7 +38,7 @@ test "each drive across a city of 1,600 junctions is legal, and as short as can 
   distances = model.distances_from(town, town.station)
   expect distances.count(meters => meters < no_way) > 1_500
   var pathfinder = Pathfinder.open(town)
-  expect_shortest_drives(town, edit pathfinder, town.station, distances)
+  check_drives_from(town, edit pathfinder, town.station, distances)
 }
 
 // Each way around is over 2^47 meters, and has more legs than a u16 can count.

@@ -1,4 +1,5 @@
 import ./districts
+import ./expectations { both_tours, expect_best_cuts }
 import ./model { Allowance, Junction, Sketch, backward, forward, listed, one_way, town_of, two_way }
 import ./old_module { Pathfinder }
 import ./cut_tours { Outing }
@@ -31,13 +32,9 @@ test "the shorter valid cut tour wins, then the one with fewer outings, then the
 
 fn check_plan(drawn: Town, budget: Budget) {
   town = slow_cuts.with_few_due(drawn)
-  plan = make(town, budget) else panic("there's no plan")
-  uncut = plans.make(model.with_only_near_listed(town, budget)) else panic("there's no uncut plan")
-  pairs = [(uncut.nearest_first, plan.nearest_first), (uncut.balanced, plan.balanced)]
-  for pair in pairs {
-    (some(tour), some(cut_tour)) = pair else panic("a tour is invalid")
-    expect cut_tour.outings.map(outing => slow_cuts.outline(town, outing.steps))
-      == slow_cuts.best(town, budget, tour.steps)
+  uncut = both_tours(plans.make(model.with_only_near_listed(town, budget)))
+  for planner, cut_tour in both_tours(make(town, budget)) {
+    expect_best_cuts(town, budget, uncut[planner], cut_tour.outings)
   }
 }
 

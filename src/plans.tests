@@ -1,3 +1,4 @@
+import ./expectations { both_tours }
 import ./model { Junction, Sketch, backward, closed, forward, listed, one_way, town_of, two_way }
 
 fn winner_of(town: Town, nearest_first: [Leg], balanced: [Leg]) -> Planner? {
@@ -26,9 +27,8 @@ test "both planners pass the checks, and each due street is inspected once" (
 ) {
   town = model.sketched(sketches, station)
   plan = make(town) else panic("there's no plan")
-  expect plan.nearest_first is some(first)
-    and plan.balanced is some(second)
-    and plan.tour.meters == min(first.meters, second.meters)
+  [nearest_first, balanced] = both_tours(plan)
+  expect plan.tour.meters == min(nearest_first.meters, balanced.meters)
 
   inspections = plan.tour.steps.filter(step => step.purpose is :inspect)
   expect inspections.map(step => step.leg.street).sorted() == model.due_streets(town)

@@ -1,5 +1,6 @@
 import ./districts { Percent, Scale }
 import ./driver
+import ./expectations { both_tours }
 import ./lookalikes
 import ./model { Allowance, Junction, Sketch, forward, listed, one_way, town_of, two_way }
 import ./outing_plans
@@ -116,11 +117,11 @@ fn with_lookalikes_renamed(take town: Town) -> Town {
 fn check_report(drawn: Town) -> Planner {
   town = with_lookalikes_renamed(drawn)
   plan = plans.make(town) else panic("there's no plan")
-  (some(first), some(second)) = (plan.nearest_first, plan.balanced) else panic("a tour is invalid")
+  [nearest_first, balanced] = both_tours(plan)
   (nearest_first_legs, balanced_legs) =
-    (first.steps.map(step => step.leg), second.steps.map(step => step.leg))
+    (nearest_first.steps.map(step => step.leg), balanced.steps.map(step => step.leg))
   saving = model.meters_of(town, nearest_first_legs) - model.meters_of(town, balanced_legs)
-  (winner, loser) = if saving < 0 { (first, second) } else { (second, first) }
+  (winner, loser) = if saving < 0 { (nearest_first, balanced) } else { (balanced, nearest_first) }
 
   printed = of(town, plan)
   parts = printed.split_text("\n\n").list()
@@ -182,13 +183,14 @@ fn all_legs(cut_tour: CutTour) -> List<Leg> {
 fn check_outings_report(drawn: Town, budget: Budget) {
   town = with_lookalikes_renamed(drawn)
   plan = outing_plans.make(town, budget) else panic("there's no plan")
-  (some(first), some(second)) = (plan.nearest_first, plan.balanced) else panic("a tour is invalid")
-  saving = model.meters_of(town, all_legs(first)) - model.meters_of(town, all_legs(second))
-  has_nearest_first_fewer = first.outings.size < second.outings.size
+  [nearest_first, balanced] = both_tours(plan)
+  saving =
+    model.meters_of(town, all_legs(nearest_first)) - model.meters_of(town, all_legs(balanced))
+  has_nearest_first_fewer = nearest_first.outings.size < balanced.outings.size
   outings = if saving < 0 or (saving == 0 and has_nearest_first_fewer) {
-    first.outings
+    nearest_first.outings
   } else {
-    second.outings
+    balanced.outings
   }
 
   printed = of_outings(town, budget, plan)
@@ -206,8 +208,8 @@ fn check_outings_report(drawn: Town, budget: Budget) {
   near = model.with_only_near_listed(town, budget)
   expect unpadded(parts[parts.size - 1]) == [
     "Tour Outings Total Inspecting Connecting Repeated",
-    model_row(near, "nearest-first {first.outings.size}", all_legs(first)),
-    model_row(near, "balanced {second.outings.size}", all_legs(second)),
+    model_row(near, "nearest-first {nearest_first.outings.size}", all_legs(nearest_first)),
+    model_row(near, "balanced {balanced.outings.size}", all_legs(balanced)),
     model_verdict(saving, if has_nearest_first_fewer { "nearest-first" } else { "balanced" }),
   ]
 }

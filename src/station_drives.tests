@@ -1,11 +1,6 @@
 import ./districts { Scale }
+import ./expectations { expect_shortest }
 import ./model { Junction, Sketch }
-
-fn expect_shortest(town: Town, from: Size, to: Size, drive: List<Leg>?, meters: Int) {
-  expect (drive is none) == (meters == model.no_way)
-  legs = drive else return
-  expect model.end_of_drive(town, from, legs) == to and model.meters_of(town, legs) == meters
-}
 
 fn check_drives(town: Town) {
   drives = StationDrives.of(town)
