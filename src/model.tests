@@ -7,12 +7,12 @@ pub type Junction = Int where 0 <= it < junction_count
 type ShortLength = Int where 1 <= it <= 20
 
 // Most of a sketch's streets are open and fit the truck, some with no room to spare.
-table Room | max_width: Width? {
-  open     | none
-  wide     | 2.51
-  exact    | 2.50
-  narrow   | 2.49
-  closed   | none
+table Access | max_width: Width? | is_closed: Bool {
+  any_width  | none              | false
+  wide       | 2.51              | false
+  exact      | 2.50              | false
+  narrow     | 2.49              | false
+  closed     | none              | true
 }
 
 pub data Sketch {
@@ -20,7 +20,7 @@ pub data Sketch {
   to: Junction,
   meters: ShortLength,
   is_one_way: Bool,
-  room: Room,
+  access: Access,
   is_listed: Bool,
 }
 
@@ -35,9 +35,9 @@ pub fn sketched(sketches: [Sketch], station: Junction) -> Town {
   streets = sketches.map(sketch => Street {
     ..two_way(sketch.from, sketch.to, u32(sketch.meters)),
     is_one_way: sketch.is_one_way,
-    max_width: sketch.room.max_width,
+    max_width: sketch.access.max_width,
     is_listed: sketch.is_listed,
-    is_closed: sketch.room is :closed,
+    is_closed: sketch.access.is_closed,
   })
 
   Town { ..town_of(streets), station }

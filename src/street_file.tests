@@ -1,5 +1,6 @@
 import random
 import unicode
+import ./line_breaks { LineBreak }
 import ./towns { Heading, Length }
 
 const header = "street,from,to,meters,one_way,max_width,inspect\n"
@@ -202,8 +203,8 @@ const draft_columns: List<Text> = [
 const compass_points: List<Text> = ["N", "NE", "E", "SE", "S", "SW", "W", "NW"]
 
 fn Draft.cells(self, note: Str) -> List<Text> {
-  mark = if @has_decimal_comma { "," } else { "." }
-  width: Text = @max_width.map(cm => "{cm / 100}{mark}{(cm % 100).zero_pad(2)}") else ""
+  decimal_sign = if @has_decimal_comma { "," } else { "." }
+  width: Text = @max_width.map(cm => "{cm / 100}{decimal_sign}{(cm % 100).zero_pad(2)}") else ""
   heading: Text = @heading.map(point => compass_points[Int(point)]) else ""
   [
     @name.written,
@@ -218,12 +219,21 @@ fn Draft.cells(self, note: Str) -> List<Text> {
   ]
 }
 
+table Separator | byte: csv.Separator {
+  comma         | ','
+  semicolon     | ';'
+  tab           | '\t'
+  bar           | '|'
+}
+
+fn Separator.written(self) -> Text { "{Char(@byte)}" }
+
 // Writes a file whose columns are in an order that depends on the seed.
-fn file_of(drafts: [Draft], separator: csv.Separator, seed: u64, notes: [Text] = []) -> Text {
+fn file_of(drafts: [Draft], separator: Separator, seed: u64, notes: [Text] = []) -> Text {
   var order = List.filled_by(draft_columns.size, column => column), rng = random.new(seed)
   rng.shuffle(edit order)
 
-  var writer = csv.Writer.for_programs(separator)
+  var writer = csv.Writer.for_programs(separator.byte)
   writer.write_row(order.map(column => draft_columns[column]))
   for index, draft in drafts {
     if draft.follows_empty_row { writer.write_row(order.map(_ => "")) }
@@ -304,7 +314,7 @@ test "a drawn file is refused for exactly its slips, and before its station is l
 ) {
   // In a long file, the spellings would nearly always hide the doubled streets.
   for rows in [drafts + [last], without_slips(drafts) + [last]] {
-    expect refusal(file_of(rows, ',', seed))
+    expect refusal(file_of(rows, :comma, seed))
       == (model_slips(rows) else "no street begins or ends at the station, A")
   }
 }
@@ -321,28 +331,21 @@ data EmptyRow { position: u8, cells: List<Blank> }
 test "empty rows make no difference, wherever they are and whatever their length" (
   drawn: List<Draft>,
   empty_rows: List<EmptyRow>,
-  has_semicolons: Bool,
   seed: u64,
 ) {
   drafts = without_slips(drawn)
   first = drafts.first() else return
-  file = file_of(drafts, if has_semicolons { ';' } else { ',' }, seed)
+  separator = each(Separator.all)
+  file = file_of(drafts, separator, seed)
   town = parse(file, first.to.written, 2.5).town
 
   var lines = file.lines().map(line => Text(line))
   for row in empty_rows {
-    line = row.cells.map(cell => cell.written).join(if has_semicolons { ";" } else { "," })
+    line = row.cells.map(cell => cell.written).join(separator.written())
     lines.insert(Int(row.position) % (lines.size + 1), line)
   }
 
   expect parse(lines.join("\n"), first.to.written, 2.5).town == town
-}
-
-table Mark  | separator: csv.Separator {
-  comma     | ','
-  semicolon | ';'
-  tab       | '\t'
-  bar       | '|'
 }
 
 table Word | written: Str {
@@ -353,23 +356,17 @@ table Word | written: Str {
   column   | "street"
 }
 
-table LineEnd | written: Str {
-  lf          | "\n"
-  crlf        | "\r\n"
-  cr          | "\r"
-}
-
-data NoteLine { words: List<Word>, end: LineEnd }
+data NoteLine { words: List<Word>, end: LineBreak }
 data Note { lines: List<NoteLine>, last_line: List<Word> }
 
-// With a mark between its words, a note looks like rows that have that separator.
-fn Note.text(self, mark: Mark) -> Text {
-  @lines.map(line => joined(line.words, mark) + line.end.written).join("")
-    + joined(@last_line, mark)
+// With a separator between its words, a note looks like rows.
+fn Note.text(self, separator: Separator) -> Text {
+  @lines.map(line => joined(line.words, separator) + line.end.written).join("")
+    + joined(@last_line, separator)
 }
 
-fn joined(words: [Word], mark: Mark) -> Text {
-  words.map(word => word.written).join("{Char(mark.separator)}")
+fn joined(words: [Word], separator: Separator) -> Text {
+  words.map(word => word.written).join(separator.written())
 }
 
 test "what the notes say never changes the town, unless they look like stray quotes" (
@@ -377,36 +374,36 @@ test "what the notes say never changes the town, unless they look like stray quo
   drawn_notes: [Note; 3],
   seed: u64,
 ) {
-  (own, in_notes) = (each(Mark.all), each(Mark.all))
+  (own, in_notes) = (each(Separator.all), each(Separator.all))
   drafts = without_slips(drawn)
   station = drafts.first()?.to else return
   notes = List.filled_by(drafts.size, index => drawn_notes[index % 3].text(in_notes))
-  file = file_of(drafts, own.separator, seed, notes)
+  file = file_of(drafts, own, seed, notes)
 
   looks_stray = any index in 0..drafts.size {
     cells = drafts[index].cells(notes[index])
     not drawn_notes[index % 3].lines.is_empty()
-      and cells.join("").count("{Char(own.separator)}") >= cells.size - 1
+      and cells.join("").count(own.written()) >= cells.size - 1
   }
 
   if looks_stray {
     expect parse(file, station.written, 2.5) fails :bad_quotes(:joined_rows(_))
   } else {
-    plain = parse(file_of(drafts, ',', seed), station.written, 2.5)
+    plain = parse(file_of(drafts, :comma, seed), station.written, 2.5)
     expect parse(file, station.written, 2.5).town == plain.town
   }
 }
 
-const marks = "\"'-–_.,;?¿*/#=+°´”\u{3003}→🚒 \u{a0}\u{ad}\u{200b}\u{301}\u{1b}\u{3164}"
+const non_letters = "\"'-–_.,;?¿*/#=+°´”\u{3003}→🚒 \u{a0}\u{ad}\u{200b}\u{301}\u{1b}\u{3164}"
 const letters_and_digits = "qZÑøЖλ街ب07٣７"
 
 test "a street, from or to is a name exactly if it has a letter or a digit" (
-  drawn_marks: List<u8>,
+  drawn_non_letters: List<u8>,
   letter: u8?,
   position: u8,
 ) {
   (index, column) = each((0, "street"), (1, "from"), (2, "to"))
-  var chars = drawn_marks.map(number => char_from(marks, number))
+  var chars = drawn_non_letters.map(number => char_from(non_letters, number))
   if letter is some(number) {
     chars.insert(Int(position) % (chars.size + 1), char_from(letters_and_digits, number))
   }
@@ -453,14 +450,11 @@ test "wherever quote marks stray, a file is refused or has a street for each lin
   }
 }
 
-test "every row reaches the town as it was written" (
-  drawn: List<Draft>,
-  has_semicolons: Bool,
-  seed: u64,
-) {
+test "every row reaches the town as it was written" (drawn: List<Draft>, seed: u64) {
   drafts = without_slips(drawn)
   station = drafts.last()?.to else return
-  file = file_of(drafts, if has_semicolons { ';' } else { ',' }, seed)
+  separator = each(Separator.all)
+  file = file_of(drafts, separator, seed)
   town = parse(file, station.written, 2.5).town
 
   var places = List<Place>()  // in the spelling that comes first

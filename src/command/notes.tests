@@ -1,5 +1,6 @@
 // Notes in the street file, and the stray quote marks that look like them.
 import server/scenarios { CommandResult, run_command }
+import ../line_breaks { LineBreak }
 import ./harness { break_pathfinder, refused, usual_arguments, with_file }
 
 const notes_header = "street,from,to,meters,one_way,max_width,inspect,heading,notes\n"
@@ -77,12 +78,6 @@ test "an empty row with a line break inside quotes gets the warning too" with sc
       stderr: warnings([3]),
     }
   })
-}
-
-table LineBreak | written: Str | counted: Int {
-  lf            | "\n"         | 1
-  crlf          | "\r\n"       | 1
-  cr            | "\r"         | 0
 }
 
 type CellCount = Int where 0 <= it <= 9
