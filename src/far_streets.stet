@@ -24,8 +24,6 @@ pub fn survey(town: Town, budget: Budget, drives: StationDrives) -> List<Status>
     every index, leg in trip {
       if rules.fits_alone(town, budget, trip, index) { is_near(town, budget, drives, leg) }
     }
-  } by {
-    shortest_drives_are_in_time(town, budget, drives, trip, index)
   }
 
   List.filled_by(town.streets.size, street => status_of(town, budget, drives, street))
@@ -66,25 +64,4 @@ spec fn is_near(town: Town, budget: Budget, drives: StationDrives, leg: Leg) -> 
     and rules.is_in_time(budget, rules.leg_length(town, leg), out + home)
     and drives.meters_out(town.end_of(leg)) is not none
     and drives.meters_home(town.start_of(leg)) is not none
-}
-
-proof fn shortest_drives_are_in_time(
-  town: Town,
-  budget: Budget,
-  drives: StationDrives,
-  trip: [Leg],
-  index: Int,
-) {
-  require drives.are_within(town, trip)
-  claim if rules.fits_alone(town, budget, trip, index) {
-    is_near(town, budget, drives, trip[index])
-  }
-
-  if rules.fits_alone(town, budget, trip, index) {
-    leg = trip[index]
-    (before, after) = (rules.length(town, trip[..index]), rules.length(town, trip[index + 1..]))
-    prove rules.length(town, trip) == before + rules.leg_length(town, leg) + after
-    prove drives.is_out_within(rules.origin(town, leg), before)
-    prove drives.is_home_within(rules.destination(town, leg), after)
-  }
 }
