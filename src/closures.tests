@@ -2,8 +2,8 @@ import ./budgets { Budget }
 import ./districts { Percent, Scale }
 import ./expectations { both_tours }
 import ./model { town_of, two_way }
-import ./plans
 import ./outing_plans
+import ./plans
 import ./tours { Step }
 
 const row_names: List<Text> = ["Maipú", "Maipú Sur", "O'Higgins", "Maipu", "Maipú"]

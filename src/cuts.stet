@@ -1,9 +1,9 @@
 // Cuts a tour into outings, which keep its order of inspections. Nothing here is proved, so
 // cut_tours checks what it returns.
 import ./budgets { Budget }
+import ./cut_tours { Outing }
 import ./far_streets
 import ./old_module { Pathfinder }
-import ./cut_tours { Outing }
 import ./station_drives { StationDrives }
 import ./tours { Step, Tour }
 import ./towns { Leg, Town }

@@ -7,10 +7,10 @@ import ./cell_readers
 import ./closures
 import ./file_messages
 import ./file_rules
+import ./outing_plans
 import ./plans
 import ./report
 import ./street_file { StreetFile }
-import ./outing_plans
 import ./towns { Town, Width }
 
 // Plans a drive from the station along every street that's due for hydrant checks.

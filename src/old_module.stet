@@ -17,6 +17,6 @@ pub port OldModule {
     is_goal: nonblocking fn(Size) -> Bool,
   ) -> List<Leg>?
 
-  // This tour always heads for the nearest unchecked street.
+  // Always heads for the nearest unchecked street.
   Pathfinder.nearest_first_tour(edit self, station: Size) -> List<Leg>
 }

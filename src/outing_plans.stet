@@ -1,11 +1,12 @@
-// Makes the plan for --minutes. far_streets sets aside the streets that fit in no outing, plans has
-// both tours planned for the rest, cuts cuts each into outings, and cut_tours checks those.
+// Makes the plan for --minutes. It sets aside the streets that fit in no outing (far_streets), has
+// both tours planned for the rest (plans), cuts each into outings (cuts), checks those (cut_tours)
+// and chooses between the two.
 import ./budgets { Budget }
+import ./cut_tours { CutTour }
 import ./cuts
 import ./far_streets
 import ./plans { Plan }
 import ./rules
-import ./cut_tours { CutTour }
 import ./station_drives { StationDrives }
 import ./surveys { Status }
 import ./tours { Tour }

@@ -1,8 +1,8 @@
+import ./cut_tours { Outing }
 import ./districts
 import ./expectations { both_tours, expect_best_cuts }
 import ./model { Allowance, Junction, Sketch, backward, forward, listed, one_way, town_of, two_way }
 import ./old_module { Pathfinder }
-import ./cut_tours { Outing }
 import ./slow_cuts
 import ./tours { Step }
 

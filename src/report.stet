@@ -2,8 +2,8 @@
 import printf
 import unicode
 import ./budgets { Budget }
-import ./plans { Plan, Planner }
 import ./cut_tours { CutTour }
+import ./plans { Plan, Planner }
 import ./surveys { Obstacle, Status }
 import ./tours { Step, Tour }
 import ./towns { Leg, Town }
