@@ -60,7 +60,8 @@ These are the ones that neither SPEC.md nor README.md gives.
   was never filled in.
 - A length is from 1 to 4,294,967,295 meters.
 - A width has at most two decimal places, after a point or a comma. Further zeros are ignored.
-- A blank one_way or inspect is refused. Sí and si mean yes, and the headings O and SO mean W and SW.
+- A blank one_way or inspect is refused. Sí and si mean yes, and the headings O and SO mean W
+  and SW.
 - The letters and digits that make a name are Unicode's letters and decimal digits, apart from the
   invisible ones. So º is a name, but ½ and the single character Ⅳ aren't.
 - An accent is any mark that Unicode can split off a Latin, Greek or Cyrillic letter, so ü counts as

@@ -1,15 +1,32 @@
 # The Hydrant Inspection Drive
-Plans a fire truck's drive from the station along every street that's due for hydrant checks.
+Volunteers at a Chilean fire station spend their Sundays checking hydrants and truck access. This
+command plans their drive. They give it a spreadsheet of the town's streets, and it prints a turn
+list that leaves the station, goes along every street that's due for a check, and comes back. The
+drive obeys one-way signs, and keeps out of streets that are too narrow for the truck.
 
-It makes two tours, and prints the turn list of the shorter valid one.
-- **Nearest-first** comes from the station's old C module, in legacy/. It always heads for the
-  nearest unchecked street.
-- **Balanced** joins the separate groups of streets, adds cheap connections until every junction can
-  be left as often as it's entered, and drives the result as one loop. The C module's pathfinder
-  still finds the joins, and the drives between inspections. It isn't always the shortest possible.
+It plans two tours, and prints the one with the shorter total. If they're equally long, it prints
+the balanced one.
+- The **nearest-first** tour comes from the station's old C module, in legacy/. It always heads for
+  the nearest unchecked street.
+- The **balanced** tour joins the separate groups of streets, adds cheap connections until every
+  junction can be left as often as it's entered, and drives the result as one loop. It uses the C
+  module to find the drives between streets. It isn't always the shortest possible.
 
 ## Running it
-Build it with `stet build`, which needs a C compiler. Keep main.foreign beside the program.
+Run `stet build`, which needs a C compiler, and writes the program to tmp/main. If you move the
+program, keep main.foreign beside it.
+
+The example town is examples/village.csv, and these are its first rows. The third street, Colón,
+runs north for 140 m from Plaza to Escuela, is one-way, has no width limit and is due for a check.
+[The street file](#the-street-file) explains each column.
+
+    street,from,to,meters,one_way,max_width,inspect,heading
+    Prat,Cuartel,Plaza,120,no,,yes,E
+    Prat,Plaza,Mercado,110,no,,yes,E
+    Colón,Plaza,Escuela,140,yes,,yes,N
+    Baquedano,Iglesia,Mercado,140,yes,,no,S
+
+Give the program that file, the junction where the station is, and the truck's width in meters.
 
     $ tmp/main examples/village.csv --station Cuartel --truck-width 2.5
     Start at Cuartel.
@@ -34,12 +51,14 @@ Build it with `stet build`, which needs a C compiler. Keep main.foreign beside t
     balanced       1,540 m       770 m       770 m     510 m
     The turn list follows the balanced tour, which is 240 m shorter.
 
-Connecting is all the driving that isn't inspecting. Repeated is the part of that along streets which
-the truck has already driven.
+The volunteers check hydrants on the lines that say INSPECT, and just drive on the others. A *listed*
+street is one that's due for a check. In the table, Connecting is all the driving that isn't
+inspecting, and Repeated is the part of that along streets which the truck has already driven.
 
-It exits with 0 once it has a plan, even if some streets are out of reach, with 2 for bad input, with
-1 if neither tour passes the checks, and with 101 if it crashes or can't write the report. A town of
-7,000 streets takes about 4 seconds, and a grid of 70,000 about a minute and a half.
+The program exits with 0 once it has a plan, even if some streets are out of reach. It exits with 2
+for bad input, with 1 if neither tour passes its checks, and with 101 if it crashes or can't write
+the report. A town of 7,000 streets takes about 4 seconds, and a grid of 70,000 about a minute and a
+half.
 
 ## Closing a street
 `--closed STREET` keeps the truck off a street, say for the Sunday market or road works, and may be
@@ -64,7 +83,7 @@ A STREET that matches no row is refused:
 
     hydrants: town.csv: --closed "Higgins" matches no street
 
-## Splitting the drive into Sundays
+## Cutting the drive into outings
 `--minutes M` cuts the drive into *outings* from the station and back, which take at most M minutes
 each. `--inspect-pace` and `--drive-pace` time the INSPECT and drive passes, in minutes per km, and
 are 30 and 3 unless given. All three are whole numbers from 1 to 100,000. A pace needs `--minutes`,
@@ -89,22 +108,23 @@ and the inspect pace can't be below the drive pace. Printed times are rounded up
     The turn list follows the balanced tour, which is 280 m shorter.
 
 A listed street that doesn't fit even in an outing of its own is named among those out of reach, as
-`too far for one outing (needs 34 min)`. Both tours are planned without those. Each is then cut into
-the fewest outings, with the least distance for that number, and the shorter of the two is chosen.
+`too far for one outing (needs 34 min)`. Both tours are planned as if those weren't listed. Each is
+then cut into the fewest outings, with the least distance for that number. The shorter of the two is
+chosen, even if it has more outings. A tie goes to fewer outings, and then to the balanced tour.
 **The cuts are the best for each tour's order of inspections. Another order might need fewer
 outings.**
 
 The comparison is for all the outings together, so Repeated is the total, less one pass along each
 street that any of them uses.
 
-Splitting adds a second or two at most to a grid of 7,000 or 70,000 streets. Its time and memory
+Cutting adds a second or two at most to a grid of 7,000 or 70,000 streets. Its time and memory
 grow with all the passes of all the outings, so a one-way ring of 7,000 streets that has to be
 driven once for each of them takes 13 seconds and 3 GB.
 
 ## The street file
-It's a UTF-8 CSV file, with commas, semicolons, tabs or bars. Each row is one *street*, which means
-the stretch between two junctions, so a long avenue has many rows. Include the streets that aren't
-due, since the truck may need them. Enter each one once.
+The street file is UTF-8 CSV, with commas, semicolons, tabs or bars, and its columns may be in any
+order. Each row is one *street*, which means the stretch between two junctions, so a long avenue has
+many rows. Include the streets that aren't due, since the truck may need them. Enter each one once.
 
 | Column | Holds |
 |-|-|
@@ -167,101 +187,68 @@ headings, aren't noticed, and can still give a wrong plan.
 - The order of the rows, and of a row's ends, can change the tour and the number of outings.
 
 ## What's proved
-These hold for every run that prints a report. They don't say that a run gets that far, so a good
-file could still be refused. Two more gaps apply throughout:
-- The proofs are about the plan. That the turn list and the rest of the report describe it correctly
-  is only tested.
-- Which names are [nearly the same](#slips-of-typing) is only tested.
+These hold whenever the program prints a report. A *legal* drive has no gaps, and never goes the
+wrong way along a one-way street, or into one that's too narrow or closed.
+- **The plan is for the town that you described.** Each row's name, ends, length, direction, width
+  limit and listing are used as written, and so are your options. Streets meet just where their ends
+  have the same name, and every width is from 0.01 to 99.99 m.
+- **The file has neither of the two [slips of typing](#slips-of-typing),** and each row with a line
+  break inside a cell has had a warning.
+- **`--closed` closes the streets that you name, and no others.** Each name matches some row.
+- **The tour, or each outing, is a legal drive from the station and back.** No outing takes longer
+  than `--minutes`.
+- **A listed street is inspected exactly once** if any legal round trip could inspect it, in time if
+  there's a limit. Every other listed street is marked as out of reach. Without `--minutes`, a
+  street is inspected on the truck's first pass along it. No unlisted street is inspected.
+- **The shorter valid tour is chosen,** with ties settled as above. A tour that's shorter than both
+  may exist.
+- **The chosen plan's report is printed once,** and nothing else but the help can go to standard
+  output.
 
-Below, a *legal* drive never goes the wrong way along a one-way street, or into one that's too narrow
-or closed.
+Nothing is proved about the C module, the balanced planner, the cutting into outings, or the search
+for drives from the station and back. Their answers are checked on every run, as the file is for
+slips, and it's those checks that are proved. So the proofs don't promise you a plan. A good file
+could still be refused, and if the C module crashes or misses a drive that the balanced planner
+needs, the command stops with no turn list.
 
-**The town is the one in the file** (src/file_rules.stet).
-- Each row below the header that isn't empty becomes one street, with the name, ends, length,
-  direction, width limit and listing that are written in it. Only a blank max_width means no limit.
-- Each width limit, and the truck's width, is from 0.01 to 99.99 m.
-- Streets meet exactly where their ends have the same name, apart from case and outer spaces.
-- The station, the truck's width, the minutes and the paces are those on the command line.
-- No two junctions have nearly the same name (src/spellings.stet).
-- No two streets with the same or nearly the same name lead from one junction to the same next one,
-  unless their headings there are both given and differ (src/lookalikes.stet).
-
-Those last two are checked on every run, and each check is proved to find such a pair exactly when
-there is one.
-
-Stet's libraries say what a row, a cell, a number and the same name are. To them, two lines that
-stray quote marks have joined are one row. Finding the separator and reading the headings are only
-tested.
-
-**A row that might hide another gets a warning** (src/sheets.stet and src/main.stet). No plan is
-printed until there's been one for each row with an LF or a CR inside a cell. How the lines are
-numbered, and what the warning says, are only tested.
-
-**The truck is never sent along a closed street** (src/closures.stet and src/main.stet).
-- Neither the chosen tour nor any of its outings goes along a street whose name is the same as a
-  `--closed` one, or nearly the same.
-- No other street is closed, and closing changes nothing else about any street.
-- Each `--closed` name matches some row.
-- Without `--closed`, no street is closed, and the town is planned for just as it was read.
-
-**The chosen tour keeps the rules** (src/rules.stet). Nothing is proved about the C module or the
-balanced planner. Instead, each tour is checked on every run, and the check is proved to accept
-exactly the valid ones. So without `--minutes`, whatever the planners propose:
-- The chosen tour is a legal drive from the station and back, with no gaps.
-- It inspects a listed street exactly once, on its first pass, if any legal round trip goes along it.
-  Each other listed street is marked as out of reach. The search for the junctions that the truck can
-  reach is itself checked on every run.
-
-**The shorter valid tour is chosen** (src/plans.stet). Each planner is asked once, about the town in
-the file, and the two tours are compared just as they were proposed, by their true lengths. Without
-`--minutes`, the shorter valid one is chosen, and the balanced one wins a tie. A shorter tour than
-either may exist.
-
-**The outings keep the rules** (src/outing_plans.stet). Nothing is proved about the cutting either. Each
-cut tour is checked on every run, and that check too is proved to accept exactly the valid ones.
-- Every outing is a legal drive from the station and back, and its exact time is at most
-  `--minutes`.
-- A listed street is inspected exactly once over all the outings if any legal round trip could
-  inspect it alone in that time. Each other listed street is marked as out of reach, and no unlisted
-  one is inspected. The search for the distances from the station and back is itself checked on
-  every run.
-- Both tours are planned as if the streets that are out of reach weren't listed, and each valid one
-  is cut. Of the valid results, the shorter is chosen, even if it has more outings. A tie goes to the
-  one with fewer outings, and then to the balanced one.
-
-**The command prints the chosen plan's report,** once, and nothing else on standard output but its
-help.
+The proofs also trust Stet's libraries to say what a row, a cell, a number and the same name are. To
+them, two lines that stray quote marks have joined are one row.
 
 ## What's only tested
-Most of these are compared with plain models, on generated towns. Those range from six junctions to
-grids with diagonals, loops, doubled streets, blank headings and lengths at the limit.
-- That a good file is accepted, in any order of columns and with any of the four separators, that
-  its headings are read, and what's said about a bad one.
-- That a name with no letter or digit is refused.
-- That a properly quoted note never changes the plan, and only gets a file refused if it looks like
-  stray quotes. test/city.py puts a note of two lines on each of 7,000 streets.
-- That the slips are reported in order, with the right names and lines, and that every further
-  spelling is.
-- That stray quote marks can't hide a row that has all its cells. They can hide one that's short.
-- That each warning is given once, in order, and only for a row with a line break inside a cell.
-- That both planners do come up with a valid tour, and that the connections balance each junction as
-  cheaply as their directions allow. If the C module crashes, or misses a drive that the balanced
-  planner needs, the command stops with no turn list.
-- That the pathfinder's drives are the shortest, on grids of up to 1,600 junctions and a ring of
-  132,000 streets, and that the old tour heads for the nearest unchecked street.
-- That the C module and its glue stay within their memory and free it. test/memory.sh runs them
-  under the address and undefined-behavior sanitizers. The rest of the program's memory use, and its
-  speed, are only measured by hand.
-- The turn list. A model driver reads it, and has to make exactly the tour's passes without
-  guessing or seeing lengths, whichever tour wins. test/city.py follows the built program too,
-  through up to 7,000 streets, with and without `--minutes`.
-- That the outings keep each tour's order and directions, that their drives are the shortest, and
-  that the cuts are the best. They're compared with every way to cut up to nine inspections.
-- The names and reasons of the streets that are out of reach, the time that a far one needs, the
-  outings' titles, and the comparison's figures.
-- That with `--closed`, both tours and their outings are exactly those of the file without the
-  closed rows. test/city.py compares the built program's reports too.
-- Which times and paces are refused, and that a `--closed` refusal comes last and names the first
-  STREET that matches no row.
-- That the same file gives the same tour.
-- The exit codes 0, 1 and 2.
+Most of these are compared with slow, plain models, on generated towns.
+- **The report describes the plan correctly.** That covers the turn list, the figures and times, and
+  the names and reasons of the streets that are out of reach. A simulated driver has to follow the
+  turn list without guessing, in towns of up to 7,000 streets.
+- **A good file is accepted,** its separator is found, its headings are read, and a properly quoted
+  note doesn't change its plan.
+- **Bad input is refused,** such as a name with no letter or digit, or a bad time or pace. The
+  wording, line numbers and order of the refusals and warnings are only tested too, as are the exit
+  codes 0, 1 and 2, and that no warning is needless or given twice.
+- **Names count as nearly the same just as described above.** The proofs about slips and closed
+  streets rely on that.
+- **Stray quote marks that hide a whole row get the file refused.** They can still hide a row that's
+  short of cells, with only a warning.
+- **Both planners come up with a valid tour,** and the same file always gives the same one. With
+  `--closed`, the tours are exactly those of the file without the closed rows.
+- **The planners keep to their own rules.** The nearest-first tour heads for the nearest unchecked
+  street, and the balanced tour's connections are the cheapest for the directions that it chose. The
+  C module's drives are the shortest, which is tried on grids of up to 1,600 junctions.
+- **The outings keep the tour's order and directions, take the shortest drives, and are cut in the
+  best way.** They're compared with every way to cut up to nine inspections.
+- **The C code stays within its memory, and frees it.** The rest of the program's memory use, and
+  its speed, are only measured by hand.
+
+## For programmers
+Read NOTES.md for the rules that have to hold. To check a change, run `stet prove --thorough` and
+then `stet test --thorough --scripts`. src/main.stet runs these steps in order.
+
+| To | Start in src/ at | The terms of its claims are in |
+|-|-|-|
+| Read the file | street_file.stet | file_rules.stet |
+| Close streets | closures.stet | the same file |
+| Plan both tours and choose one | plans.stet | rules.stet and tours.stet |
+| Do that with `--minutes` | outing_plans.stet | rules.stet and cut_tours.stet |
+| Write the report | report.stet | It has no claims |
+
+A module's tests are beside it. Those of the whole command are in src/main.tests and src/command/,
+and the scripts in test/ run the built program and the C code.
