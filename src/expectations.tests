@@ -1,6 +1,5 @@
 // What the tests of several modules expect of the program's answers. The right answers come from
 // model and slow_cuts.
-import arrays
 import ./budgets { Budget }
 import ./cut_tours { Outing }
 import ./model
@@ -12,7 +11,9 @@ import ./towns { Leg, Town }
 // Returns the nearest-first tour and then the balanced one. The test fails unless both are valid.
 pub fn both_tours<T: Copy>(made: Plan<T>?) -> [T; 2] {
   plan = made else panic("there's no plan")
-  arrays.map([plan.nearest_first, plan.balanced], tour => tour else panic("a tour is invalid"))
+  nearest_first = plan.nearest_first else panic("the nearest-first tour is invalid")
+  balanced = plan.balanced else panic("the balanced tour is invalid")
+  [nearest_first, balanced]
 }
 
 // `meters` is the model's distance between the two junctions.
